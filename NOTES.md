@@ -1,0 +1,17 @@
+# Notes
+
+## Open questions
+- The spec doesn't say how a motif is written. Here it's text with one letter for each knot, in
+  staggered rows as on the band. A drawing on square paper isn't resampled.
+- "The chart repeats only once the string colors return" is read as allowing a chart to go through
+  the motif several times, since some motifs can't be tied any other way. So "impossible" has to
+  mean for a chart of any length.
+
+## Rules that must always hold
+1. Each knot joins two neighboring strings, and shows the color of one that really enters it.
+2. If I follow the chart, I get the motif that I drew.
+3. When I reach the end of the chart, the string colors are back in their starting order, so I can
+   start again from the top.
+4. If I'm told that my motif is impossible, no starting order and no knots will tie it.
+5. A search that runs out of time says so, and is never reported as impossible.
+6. The chart, the preview and the printed steps all show the same bracelet.
