@@ -1,0 +1,61 @@
+// A motif says which color each knot of the band has to show.
+import ./color { Color }
+
+// The place of one knot, which joins the strings at positions `left` and `left + 1`. A cell with
+// no color is free, and may show any.
+pub data Cell { row: Size, left: Size, color: Color? }
+
+// The cells are in the order that they're tied: row by row, from left to right.
+pub type Motif {
+  pub readonly strings: Size,
+  pub readonly rows: Size,
+  pub readonly cells: List<Cell>,
+}
+  claim @cells.size > 0
+
+  // Each knot joins two neighboring strings that the band has.
+  claim every cell in @cells { cell.left + 1 < @strings }
+
+// Lays out rows of colors, whose pairings are staggered in alternate rows. The first row starts
+// with the second string if it's indented. Every row has to have a color for each of its pairs.
+pub fn Motif.new(strings: Size, starts_indented: Bool, rows: [List<Color?>]) -> Motif {
+  require strings >= 3, rows.size > 0, rows.size % 2 == 0
+
+  var cells = List<Cell>()
+  for row, row_colors in rows {
+    first = first_string(row, starts_indented)
+    if row_colors.size != knots_in_row(strings, first) { panic("a row doesn't fit the strings") }
+    for at, color in row_colors { cells.push(Cell { row, left: first + 2 * at, color }) }
+  }
+
+  Motif { strings, rows: rows.size, cells }
+}
+
+// Returns the position of the leftmost string that's knotted in this row.
+pub fn first_string(row: Size, starts_indented: Bool) -> Size {
+  if starts_indented { 1 - row % 2 } else { row % 2 }
+}
+
+pub fn knots_in_row(strings: Size, first_string: Size) -> Int { (strings - first_string) / 2 }
+
+// Returns each color that the motif has, in the order that they first appear.
+pub fn Motif.colors(self) -> List<Color> {
+  var found = List<Color>()
+  for cell in @cells {
+    if cell.color is some(wanted) { found.push_unique(wanted) }
+  }
+
+  found
+}
+
+// Writes the rows as a motif's file does.
+pub fn Motif.lines(self) -> List<Text> {
+  var lines = List.filled(@rows, Text(""))
+  for cell in @cells {
+    edit line = lines[cell.row]
+    if cell.left > 0 { line.push(' ') }
+    line.push_char(if cell.color is some(wanted) { color.letter(wanted) } else { '.' })
+  }
+
+  lines
+}

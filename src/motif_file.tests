@@ -1,0 +1,55 @@
+fn places(text: Str) -> List<(Int, Int)> {
+  parse(text).motif.cells.map(cell => (Int(cell.row), Int(cell.left)))
+}
+
+fn refusal(text: Str) -> Text {
+  _ = parse(text) catch mistake { return mistake.message() }
+  "accepted"
+}
+
+test "long and short rows make an even number of strings" {
+  expect parse("R B R\n B B").motif.strings == 6
+  expect places("R B R\n B B") == [(0, 0), (0, 2), (0, 4), (1, 1), (1, 3)]
+  expect places("BB\nRBR") == [(0, 1), (0, 3), (1, 0), (1, 2), (1, 4)]
+}
+
+test "equal rows make an odd number, and the indentation says which is shifted" {
+  expect parse("RB\nBR").motif.strings == 5
+  expect places(each("RB\nBR", "R B\n B R", "  R B\n   B R")) == [(0, 0), (0, 2), (1, 1), (1, 3)]
+  expect places(" R B\nB R") == [(0, 1), (0, 3), (1, 0), (1, 2)]
+}
+
+test "comments, blank lines, case, CR LF and a byte-order mark don't matter" {
+  design = parse("\u{feff}# R = blue\r\n\r\nr = #d22\r\nr\tB\r\n .\r\n")
+  expect design.motif.lines() == ["R B", " ."]
+  expect design.motif.colors().map(used => design.palette.dye(used).name) == ["#d22", "royalblue"]
+}
+
+test "each mistake is explained" {
+  expect refusal(each("", "R = red", ". .\n .")) == "the motif has no colored knots"
+  expect refusal(each("R", "R R\n R\nR R")).starts_with("staggered rows repeat in pairs")
+  expect refusal("RRR\nR") == "line 2: neighboring rows can differ by one knot at most"
+  expect refusal("RR\nR\n\nRR\nRR") == "line 5: this row should have 1 knot"
+  expect refusal("RR\né") == "line 2: 'é' isn't a knot: use a letter, or a dot for any color"
+  expect refusal(each("RR = red", "= red", "1 = red")).starts_with("line 1: a color needs one")
+  expect refusal(each("R = reddish", "R =", "R = transparent")).starts_with("line 1: expected a")
+  expect refusal("R = red\nr = blue") == "line 2: R already has a color"
+  expect refusal("B = #f00\nR\nB") == "R and B are the same color: use one letter for both"
+  expect refusal("B = #f00\nG\nB") == "accepted"
+}
+
+table Piece | text: Str {
+  red       | "R"
+  blue      | "b"
+  dot       | "."
+  space     | " "
+  new_line  | "\n"
+  equals    | "="
+  dye       | "teal"
+}
+
+test "any text is refused, or gives a motif that reads back the same" (pieces: List<Piece>) {
+  design = parse(pieces.map(piece => piece.text).join("")) catch _ { return }
+  again = parse(design.motif.lines().join("\n")).motif
+  expect again.strings == design.motif.strings and again.cells == design.motif.cells
+}
