@@ -1,0 +1,39 @@
+// A set of colors, with a bit for each.
+import ./color { Color }
+
+pub type ColorSet { bits: u32 }
+
+pub fn ColorSet.empty() -> ColorSet { ColorSet { bits: 0 } }
+
+pub fn ColorSet.only(color: Color) -> ColorSet { ColorSet { bits: u32(1) << color } }
+
+pub fn ColorSet.of(colors: [Color]) -> ColorSet {
+  var set = ColorSet.empty()
+  for color in colors { set = set.union(ColorSet.only(color)) }
+  set
+}
+
+pub fn ColorSet.has(self, color: Color) -> Bool { (@bits >> color) & 1 == 1 }
+
+pub fn ColorSet.is_empty(self) -> Bool { @bits == 0 }
+
+pub fn ColorSet.count(self) -> Int { Int(@bits.count_ones()) }
+
+pub fn ColorSet.first(self) -> Color? { Color.of(Int(@bits.trailing_zeros())) }
+
+pub fn ColorSet.union(self, other: ColorSet) -> ColorSet { ColorSet { bits: @bits | other.bits } }
+
+pub fn ColorSet.common(self, other: ColorSet) -> ColorSet { ColorSet { bits: @bits & other.bits } }
+
+pub fn ColorSet.without(self, color: Color) -> ColorSet {
+  ColorSet { bits: @bits & ~ColorSet.only(color).bits }
+}
+
+test "agrees with a list of colors" (some_colors: List<Color>, others: List<Color>, color: Color) {
+  (set, other) = (ColorSet.of(some_colors), ColorSet.of(others))
+  expect set.count() == Set.of(some_colors).size and set.is_empty() == some_colors.is_empty()
+  expect set.first() == some_colors.min()
+  expect set.union(other) == ColorSet.of(some_colors + others)
+  expect set.common(other) == ColorSet.of(some_colors.filter(kept => others.has(kept)))
+  expect set.without(color) == ColorSet.of(some_colors.filter(kept => kept != color))
+}

@@ -1,0 +1,90 @@
+// Turns tying into coloring. Cut every string at every knot, and the pieces are *segments*. To tie
+// the motif is to color them so that the two colors that enter each knot also leave it, and one of
+// the two is the color that the motif wants there. The knots can then be read off the colors.
+import ./color { Color }
+import ./color_set { ColorSet }
+import ./motif { Cell, Motif }
+import ./plan { Knot, Plan }
+
+// The four segments that meet at a knot, and the colors that it may show.
+pub data Junction {
+  in_left: Size,
+  in_right: Size,
+  out_left: Size,
+  out_right: Size,
+  wanted: ColorSet,
+}
+
+pub fn Junction.segments(self) -> [Size; 4] { [@in_left, @in_right, @out_left, @out_right] }
+
+// Segments are numbered from the top: the strings' starts, and then the two that leave each knot.
+// `ends` has the last segment of the string at each position.
+pub data Network { segments: Size, junctions: List<Junction>, ends: List<Size>, colors: ColorSet }
+
+// A band of this many copies of the motif, whose colors may end in any order. A chart can be
+// repeated for as long as you like, so if this has no coloring, there's no chart of any length.
+pub fn Network.loose(motif: Motif, copies: Size) -> Network {
+  colors = string_colors(motif)
+  var ends = List.filled_by(motif.strings, position => Size(position))
+  var junctions = List<Junction>()
+  for step in 0..copies * motif.cells.size {
+    cell = motif.cells[step % motif.cells.size]
+    junction = Junction {
+      in_left: ends[cell.left],
+      in_right: ends[cell.left + 1],
+      out_left: motif.strings + 2 * step,
+      out_right: motif.strings + 2 * step + 1,
+      wanted: if cell.color is some(wanted) { ColorSet.only(wanted) } else { colors },
+    }
+
+    ends[cell.left] = junction.out_left
+    ends[cell.left + 1] = junction.out_right
+    junctions.push(junction)
+  }
+
+  Network { segments: motif.strings + 2 * junctions.size, junctions, ends, colors }
+}
+
+// The same band with its bottom joined to its top, so that each coloring is a chart. The last
+// segments keep their numbers, but no longer meet any knot.
+pub fn Network.looped(motif: Motif, copies: Size) -> Network {
+  var network = Network.loose(motif, copies)
+  joined = Map.of(List.filled_by(motif.strings, top => Size(top)), top => (network.ends[top], top))
+  for edit junction in network.junctions {
+    if joined.get(junction.out_left) is some(top) { junction.out_left = top }
+    if joined.get(junction.out_right) is some(top) { junction.out_right = top }
+  }
+
+  network.ends = joined.values()
+  network
+}
+
+// Other colors never help, since such a string could be dyed in one of these instead. If every cell
+// is free, any one color will do.
+fn string_colors(motif: Motif) -> ColorSet {
+  used = motif.colors()
+  if used.is_empty() { ColorSet.only(0) } else { ColorSet.of(used) }
+}
+
+// Reads the starting order and the knots off a coloring of the motif's network.
+pub fn Network.plan(self, motif: Motif, coloring: [Color]) -> Plan {
+  var knots = List<Knot>()
+  for step, junction in @junctions {
+    is_on_left = 2 * (motif.cells[step % motif.cells.size].left + 1) <= motif.strings
+    knots.push(junction.knot(coloring, is_on_left))
+  }
+
+  Plan { start: copy coloring[..motif.strings], knots }
+}
+
+// Where several knots would do, this picks the plain one that points to the middle of the band, as
+// in a chevron.
+fn Junction.knot(self, coloring: [Color], is_on_left: Bool) -> Knot {
+  (left, right) = (coloring[@in_left], coloring[@in_right])
+  shows_left = @wanted.has(left) and (is_on_left or not @wanted.has(right))
+  if coloring[@out_right] == left {
+    if shows_left { :forward } else { :backward }
+  } else {
+    if shows_left { :forward_backward } else { :backward_forward }
+  }
+}
