@@ -1,5 +1,5 @@
 // A set of colors, with a bit for each.
-import ./color { Color }
+import ./color { Color, color_count }
 
 pub type ColorSet { bits: u32 }
 
@@ -21,6 +21,10 @@ pub fn ColorSet.count(self) -> Int { Int(@bits.count_ones()) }
 
 pub fn ColorSet.first(self) -> Color? { Color.of(Int(@bits.trailing_zeros())) }
 
+pub fn ColorSet.list(self) -> List<Color> {
+  List.filled_by(color_count, color => Color(color)).filter(color => @has(color))
+}
+
 pub fn ColorSet.union(self, other: ColorSet) -> ColorSet { ColorSet { bits: @bits | other.bits } }
 
 pub fn ColorSet.common(self, other: ColorSet) -> ColorSet { ColorSet { bits: @bits & other.bits } }
@@ -33,6 +37,7 @@ test "agrees with a list of colors" (some_colors: List<Color>, others: List<Colo
   (set, other) = (ColorSet.of(some_colors), ColorSet.of(others))
   expect set.count() == Set.of(some_colors).size and set.is_empty() == some_colors.is_empty()
   expect set.first() == some_colors.min()
+  expect set.list() == Set.of(some_colors).keys().sorted()
   expect set.union(other) == ColorSet.of(some_colors + others)
   expect set.common(other) == ColorSet.of(some_colors.filter(kept => others.has(kept)))
   expect set.without(color) == ColorSet.of(some_colors.filter(kept => kept != color))

@@ -1,0 +1,140 @@
+// Colors a network by guessing and backtracking. It gives up on an attempt that goes badly and
+// starts again, beginning with the segments that gave the most trouble.
+import random
+import ./candidates { Candidates }
+import ./color { Color }
+import ./color_set { ColorSet }
+import ./deadline { Deadline }
+import ./network { Junction, Network }
+
+// An attempt's allowance of dead ends is this, times 1, 2, 1, 4, 1, 2, 1, 8 and so on. The
+// allowances grow without end, so in time one attempt gets to finish.
+const dead_ends_per_attempt = 50
+
+// Each dead end counts for this much more than the one before, so that old ones fade.
+const blame_growth = 1.01
+
+pub type Answer = colored(List<Color>) | uncolorable | undecided
+
+pub type Solver { pub readonly network: Network, guide: Guide, attempts: Size = 0 }
+
+pub fn Solver.new(take network: Network) -> Solver {
+  guide = Guide(network)
+  Solver { network, guide }
+}
+
+// Makes up to this many more attempts.
+pub fn Solver.run(edit self, attempts: Size, deadline: Deadline) -> Answer {
+  for _ in 0..attempts {
+    if deadline.has_passed() { break }
+    @attempts += 1
+    allowance = dead_ends_per_attempt << @attempts.trailing_zeros()
+    answer = attempt(@network, edit @guide, allowance, deadline)
+    if answer is not :undecided { return answer }
+  }
+
+  :undecided
+}
+
+fn attempt(network: Network, edit guide: Guide, allowance: Int, deadline: Deadline) -> Answer {
+  var candidates = Candidates(network)
+  for junction in network.junctions {
+    if not candidates.revise(junction) { return :uncolorable }
+  }
+
+  var unseen: Size = 0, dead_ends = 0  // `unseen` is the first change that hasn't been followed up.
+  while dead_ends < allowance and not deadline.has_passed() {
+    if follow_up(network, guide.touching, edit candidates, unseen) is some(stuck) {
+      if not candidates.backtrack() { return :uncolorable }
+      guide.blame(stuck)
+      dead_ends += 1
+    } else {
+      (segment, color) = guide.next_guess(network, candidates.sets) else return :colored(
+        candidates.sets.map(set => set.first() else panic("one color is left"))
+      )
+
+      candidates.guess(segment, color)
+    }
+
+    unseen = candidates.trail.size - 1
+  }
+
+  :undecided
+}
+
+// Revises the junctions beside each change from `first` on, including the changes that this makes.
+// Returns a junction where no knot fits, if it comes to one.
+fn follow_up(
+  network: Network,
+  touching: [List<Size>],
+  edit candidates: Candidates,
+  first: Size,
+) -> Junction? {
+  var at = first
+  while at < candidates.trail.size {
+    for step in touching[candidates.trail[at].segment] {
+      junction = network.junctions[step]
+      if not candidates.revise(junction) { return junction }
+    }
+
+    at += 1
+  }
+
+  none
+}
+
+// Chooses the guesses, and is kept from one attempt to the next.
+type Guide {
+  touching: List<List<Size>>,  // For each segment, the junctions at its ends.
+  trouble: List<F64>,
+  next_blame: F64 = 1.0,
+  last_colors: List<Color?>,
+  rng: random.Rng,
+}
+
+fn Guide.new(network: Network) -> Guide {
+  var touching = List.filled(network.segments, List<Size>())
+  for step, junction in network.junctions {
+    for segment in junction.segments() { touching[segment].push_unique(step) }
+  }
+
+  Guide {
+    touching,
+    trouble: List.filled(network.segments, 1.0),
+    last_colors: List<Color?>.filled(network.segments, none),
+    rng: random.new(0),  // The seed is fixed, so that a motif always gets the same chart.
+  }
+}
+
+fn Guide.blame(edit self, junction: Junction) {
+  for segment in junction.segments() { @trouble[segment] += @next_blame }
+  @next_blame *= blame_growth
+  if @next_blame > 1e100 {
+    for edit trouble in @trouble { trouble /= @next_blame }
+    @next_blame = 1.0
+  }
+}
+
+// Picks the segment with the most trouble for each color that it has left. Returns none if every
+// segment is down to one color.
+fn Guide.next_guess(edit self, network: Network, sets: [ColorSet]) -> (Size, Color)? {
+  var best: Size? = none, best_score = -1.0
+  for segment, set in sets {
+    if set.count() <= 1 {
+      @last_colors[segment] = set.first()
+    } else if @trouble[segment] > best_score * F64(set.count()) {
+      (best, best_score) = (segment, @trouble[segment] / F64(set.count()))
+    }
+  }
+
+  segment = try best
+  (segment, @likely_color(network, segment, sets[segment]))
+}
+
+// Prefers the color that the segment last had, which keeps the parts of the band that were going
+// well, and then a color that a knot at one of its ends wants.
+fn Guide.likely_color(edit self, network: Network, segment: Size, set: ColorSet) -> Color {
+  if @last_colors[segment] is some(last) and set.has(last) { return last }
+  wanted = @touching[segment].filter_map(step => set.common(network.junctions[step].wanted).first())
+  @rng.choice(wanted) else @rng.choice(set.list()) else panic("the segment has colors left")
+}
