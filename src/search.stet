@@ -1,0 +1,72 @@
+// Looks for a chart, and at the same time for a reason that there's none.
+//
+// Some motifs take several copies to bring their strings back, so failing to close a loop of one
+// length settles nothing. But each length has a second question, whether that many copies can be
+// tied at all, and a no to that one rules out every chart. There are only so many string orders,
+// so a band that can go on for long enough has to repeat one. Given time, one side always wins.
+import ./chart { Chart }
+import ./deadline { Deadline }
+import ./motif { Motif }
+import ./network { Network }
+import ./plan { Plan }
+import ./solver { Solver }
+
+// A question gets this many attempts in its first round, and twice as many in each one after.
+const first_attempts = 32
+
+pub type Outcome = found(Chart) | impossible(Untieable) | out_of_time
+
+// A motif that has no chart, since not even this many copies of it can be tied in a row.
+pub type Untieable { pub readonly motif: Motif, pub readonly copies: Size }
+
+// Each round adds one more length, and gives the shorter ones that are still open more effort.
+pub fn find_chart(motif: Motif, deadline: Deadline) -> Outcome {
+  var loops = List<Question>(), bands = List<Question>(), copies: Size = 0
+  while not deadline.has_passed() {
+    copies += 1
+    loops.push(Question { copies, solver: Solver(Network.looped(motif, copies)) })
+    for edit question in loops {
+      if question.ask(deadline) is :colored(coloring) {
+        return :found(shortest_chart(motif, question.solver.network.plan(motif, coloring)))
+      }
+    }
+
+    // The band has a copy more than the loop, so that it takes in the seam.
+    bands.push(Question { copies: copies + 1, solver: Solver(Network.loose(motif, copies + 1)) })
+    for edit question in bands {
+      if question.ask(deadline) is :uncolorable {
+        return :impossible(Untieable { motif, copies: question.copies })
+      }
+    }
+
+    loops.retain(question => question.is_open)
+    bands.retain(question => question.is_open)
+  }
+
+  :out_of_time
+}
+
+// Whether a network of this many copies can be colored.
+type Question {
+  copies: Size,
+  solver: Solver,
+  attempts: Size = first_attempts,
+  is_open: Bool = true,
+}
+
+fn Question.ask(edit self, deadline: Deadline) -> solver.Answer {
+  answer = @solver.run(@attempts, deadline)
+  @attempts *= 2
+  @is_open = answer is :undecided
+  answer
+}
+
+// Ends the chart at the first copy after which the colors are back in their starting order.
+fn shortest_chart(motif: Motif, plan: Plan) -> Chart {
+  for steps in motif.cells.size..=plan.knots.size by motif.cells.size {
+    shorter = Plan { start: plan.start, knots: copy plan.knots[..steps] }
+    if Chart.of(motif, shorter) is some(chart) { return chart }
+  }
+
+  panic("a coloring of a looped network is a chart")
+}
