@@ -17,7 +17,8 @@ pub fn Candidates.new(network: Network) -> Candidates {
 pub fn Candidates.revise(edit self, junction: Junction) -> Bool {
   (in_left, in_right) = (@sets[junction.in_left], @sets[junction.in_right])
   (out_left, out_right) = (@sets[junction.out_left], @sets[junction.out_right])
-  kept = pair_up(in_left.common(out_left), in_right.common(out_right), junction.wanted)
+  stays_left = if junction.must_swap { ColorSet.empty() } else { in_left.common(out_left) }
+  kept = pair_up(stays_left, in_right.common(out_right), junction.wanted)
   swapped = pair_up(in_left.common(out_right), in_right.common(out_left), junction.wanted)
   if kept.left.is_empty() and swapped.left.is_empty() { return false }
 

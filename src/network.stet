@@ -13,9 +13,15 @@ pub data Junction {
   out_left: Size,
   out_right: Size,
   wanted: ColorSet,
+  must_swap: Bool = false,
 }
 
 pub fn Junction.segments(self) -> [Size; 4] { [@in_left, @in_right, @out_left, @out_right] }
+
+// Two strings of one color count as swapped, since a plain knot will do for them.
+pub fn Junction.swaps(self, coloring: [Color]) -> Bool {
+  coloring[@out_right] == coloring[@in_left]
+}
 
 // Segments are numbered from the top: the strings' starts, and then the two that leave each knot.
 // `ends` has the last segment of the string at each position.
@@ -82,7 +88,7 @@ pub fn Network.plan(self, motif: Motif, coloring: [Color]) -> Plan {
 fn Junction.knot(self, coloring: [Color], is_on_left: Bool) -> Knot {
   (left, right) = (coloring[@in_left], coloring[@in_right])
   shows_left = @wanted.has(left) and (is_on_left or not @wanted.has(right))
-  if coloring[@out_right] == left {
+  if @swaps(coloring) {
     if shows_left { :forward } else { :backward }
   } else {
     if shows_left { :forward_backward } else { :backward_forward }

@@ -9,6 +9,7 @@ import ./deadline { Deadline }
 import ./motif { Motif }
 import ./network { Network }
 import ./plan { Plan }
+import ./simplify
 import ./solver { Solver }
 
 // A question gets this many attempts in its first round, and twice as many in each one after.
@@ -27,7 +28,9 @@ pub fn find_chart(motif: Motif, deadline: Deadline) -> Outcome {
     loops.push(Question { copies, solver: Solver(Network.looped(motif, copies)) })
     for edit question in loops {
       if question.ask(deadline) is :colored(coloring) {
-        return :found(shortest_chart(motif, question.solver.network.plan(motif, coloring)))
+        network = question.solver.network
+        simplest = simplify.prefer_plain_knots(network, coloring, deadline)
+        return :found(shortest_chart(motif, network.plan(motif, simplest)))
       }
     }
 
@@ -64,7 +67,7 @@ fn Question.ask(edit self, deadline: Deadline) -> solver.Answer {
 // Ends the chart at the first copy after which the colors are back in their starting order.
 fn shortest_chart(motif: Motif, plan: Plan) -> Chart {
   for steps in motif.cells.size..=plan.knots.size by motif.cells.size {
-    shorter = Plan { start: plan.start, knots: copy plan.knots[..steps] }
+    shorter = Plan { start: copy plan.start, knots: copy plan.knots[..steps] }
     if Chart.of(motif, shorter) is some(chart) { return chart }
   }
 

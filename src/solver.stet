@@ -23,6 +23,11 @@ pub fn Solver.new(take network: Network) -> Solver {
   Solver { network, guide }
 }
 
+// Has the next attempt try these colors first.
+pub fn Solver.start_from(edit self, coloring: [Color]) {
+  for segment, color in coloring { @guide.last_colors[segment] = color }
+}
+
 // Makes up to this many more attempts.
 pub fn Solver.run(edit self, attempts: Size, deadline: Deadline) -> Answer {
   for _ in 0..attempts {
