@@ -1,27 +1,66 @@
-// knots MOTIF
+// knots MOTIF [--time LIMIT]
 import cli
 import io
 import system
-import ./motif_file
+import ./deadline { Deadline }
+import ./instructions
+import ./motif_file { Design }
+import ./search
 
 // Finds the strings and knots that tie a motif as a friendship bracelet.
-data Options { motif: cli.File }
+data Options {
+  motif: cli.File,       // a text file with a letter for each knot, in staggered rows
+  time: Duration = 10s,  // how long to search
+}
 
-Options is cli.Cli { motif as "MOTIF" }
+Options is cli.Cli { motif as "MOTIF", time as "-t --time LIMIT" }
 
-const exit_bad_input = 2
+table Exit     | code: u8 {
+  charted      | 0
+  impossible   | 1
+  bad_input    | 2
+  out_of_time  | 3
+  write_failed | 4
+}
 
-fn report_error(exit_code: u8, message: Str) -> u8 {
-  io.report(exit_code, "knots: {system.unquoted_line(message)}")
+type Failure { exit: Exit, message: Text }
+
+fn read_design(file: cli.File) -> Design {
+  text = io.read_text(file.path()) catch e { fail Failure { exit: :bad_input, message: "{e}" } }
+  motif_file.parse(text) catch mistake {
+    fail Failure { exit: :bad_input, message: "{file.text()}: {mistake.message()}" }
+  }
+}
+
+fn run(options: Options) -> Exit {
+  design = read_design(options.motif)
+  match search.find_chart(design.motif, Deadline.after(options.time)) {
+    :found(chart) => {
+      print(instructions.write(chart, design.palette))
+      :charted
+    }
+    :impossible(_) => {
+      print("Impossible: no starting order and no knots make this motif repeat.\n")
+      :impossible
+    }
+    :out_of_time => {
+      print(
+        "Out of time after {options.time}. The motif may still have a chart: try a longer --time.\n"
+      )
+      :out_of_time
+    }
+  }
+}
+
+fn print(text: Str) {
+  io.with_stdout(add => add(text)) catch e { fail Failure { exit: :write_failed, message: "{e}" } }
 }
 
 fn main() -> u8 {
   options = cli.read<Options>("knots") catch e { return cli.report(e) }
-  text = io.read_text(options.motif.path()) catch e { return report_error(exit_bad_input, "{e}") }
-  design = motif_file.parse(text) catch mistake {
-    return report_error(exit_bad_input, "{options.motif.text()}: {mistake.message()}")
+  exit = run(options) catch failure {
+    return io.report(failure.exit.code, "knots: {system.unquoted_line(failure.message)}")
   }
 
-  Console.print("{design.motif.strings} strings, {design.motif.rows} rows")
-  0
+  exit.code
 }

@@ -5,9 +5,60 @@ fn with_motif(text: Str, scene: fn()) {
   scenarios.run(main, autostart: false, files: [("motif.txt", text)], scene)
 }
 
-test "a motif is read" with scenarios {
-  with_motif("R B\n R\n", () => {
-    expect run_command("motif.txt") == CommandResult { stdout: "4 strings, 2 rows\n" }
+const chevron = """
+  Y = gold
+  R Y R
+   R R
+  B R B
+   B B
+  Y B Y
+   Y Y
+  """
+
+test "a chevron gets the knots that every camper knows" with scenarios {
+  stdout = """
+    6 strings, repeating every 6 rows
+    Strings: R: 2 red, B: 2 royalblue, Y: 2 gold
+    Start, from the left: R B Y Y B R
+
+    Row 1:  F   F   B
+    Row 2:    F   B
+    Row 3:  F   F   B
+    Row 4:    F   B
+    Row 5:  F   F   B
+    Row 6:    F   B
+
+    An indented row skips the first string. After the last row, go back to row 1.
+    F   the left string knots twice and ends on the right
+    B   the right string knots twice and ends on the left
+    FB  the left string knots forward, then back, and stays left
+    BF  the right string knots backward, then forward, and stays right
+
+    """
+
+  with_motif(chevron, () => { expect run_command("motif.txt") == CommandResult { stdout } })
+}
+
+test "a chart says when it goes through the motif more than once" with scenarios {
+  with_motif("ABC\nCC\nBAB\nAA", () => {
+    expect run_command("motif.txt").stdout.lines()[0]
+      == "6 strings, repeating every 8 rows (the motif 2 times)"
+  })
+}
+
+const four_colors_on_three_strings = "R\n G\nB\n Y"
+
+test "an impossible motif exits with 1" with scenarios {
+  with_motif(four_colors_on_three_strings, () => {
+    stdout = "Impossible: no starting order and no knots make this motif repeat.\n"
+    expect run_command("motif.txt") == CommandResult { exit_code: 1, stdout }
+  })
+}
+
+test "a search with no time gives no verdict, and exits with 3" with scenarios {
+  with_motif(each(chevron, four_colors_on_three_strings), () => {
+    stdout = "Out of time after 0s. The motif may still have a chart: try a longer --time.\n"
+    expect run_command("motif.txt --time 0s") == CommandResult { exit_code: 3, stdout }
   })
 }
 
