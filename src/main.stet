@@ -1,7 +1,10 @@
-// knots MOTIF [--time LIMIT]
+// knots MOTIF [--out FOLDER] [--time LIMIT]
 import cli
 import io
 import system
+import ./chart { Chart }
+import ./chart_picture
+import ./color { Palette }
 import ./deadline { Deadline }
 import ./instructions
 import ./motif_file { Design }
@@ -10,10 +13,13 @@ import ./search
 // Finds the strings and knots that tie a motif as a friendship bracelet.
 data Options {
   motif: cli.File,       // a text file with a letter for each knot, in staggered rows
+  out: cli.File?,        // where to save the pictures, if not in this folder
   time: Duration = 10s,  // how long to search
 }
 
-Options is cli.Cli { motif as "MOTIF", time as "-t --time LIMIT" }
+Options is cli.Cli {
+  motif as "MOTIF", out as "-o --out FOLDER", time as "-t --time LIMIT"
+}
 
 table Exit     | code: u8 {
   charted      | 0
@@ -36,7 +42,11 @@ fn run(options: Options) -> Exit {
   design = read_design(options.motif)
   match search.find_chart(design.motif, Deadline.after(options.time)) {
     :found(chart) => {
-      print(instructions.write(chart, design.palette))
+      saved = save_pictures(options, chart, design.palette) catch e {
+        fail Failure { exit: :write_failed, message: "{e}" }
+      }
+
+      print("{instructions.write(chart, design.palette)}\n{saved}\n")
       :charted
     }
     :impossible(_) => {
@@ -50,6 +60,23 @@ fn run(options: Options) -> Exit {
       :out_of_time
     }
   }
+}
+
+// Returns a line that says what was saved.
+fn save_pictures(options: Options, chart: Chart, palette: Palette) -> Text {
+  name = motif_name(options.motif.text())
+  folder: Path = options.out?.path() else "."
+  io.make_folders(folder)
+  io.save("{folder}/{name}-chart.svg", chart_picture.draw(chart, palette, name))
+  place = if options.out is some(out) { " in {out.text()}" } else { "" }
+  "Saved {name}-chart.svg{place}"
+}
+
+// The file's name, without its folder or its extension.
+fn motif_name(path: Str) -> Str {
+  file = path.cut_last('/').1 else path
+  stem = file.cut_last('.').0
+  if stem.is_empty() { file } else { stem }
 }
 
 fn print(text: Str) {

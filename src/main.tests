@@ -1,5 +1,5 @@
 // These tests run the real main on a simulated machine.
-import server/scenarios { CommandResult, run_command }
+import server/scenarios { CommandResult, read_file, run_command }
 
 fn with_motif(text: Str, scene: fn()) {
   scenarios.run(main, autostart: false, files: [("motif.txt", text)], scene)
@@ -34,9 +34,28 @@ test "a chevron gets the knots that every camper knows" with scenarios {
     FB  the left string knots forward, then back, and stays left
     BF  the right string knots backward, then forward, and stays right
 
+    Saved motif-chart.svg
+
     """
 
   with_motif(chevron, () => { expect run_command("motif.txt") == CommandResult { stdout } })
+}
+
+test "pictures are named after the motif, and go in the folder that's asked for" with scenarios {
+  with_motif(chevron, () => {
+    expect run_command("motif.txt -o camp/ana").stdout.ends_with(" in camp/ana\n")
+    expect read_file("camp/ana/motif-chart.svg") is some(picture) and picture.contains("#ffd700")
+  })
+}
+
+expect motif_name(each("heart", "heart.txt", "../a.b/heart", "/a/heart.txt")) == "heart"
+expect motif_name(".heart") == ".heart"
+
+test "a picture that can't be saved exits with 4" with scenarios {
+  with_motif(chevron, () => {
+    result = run_command("motif.txt -o motif.txt")
+    expect result.exit_code == 4 and result.stdout == "" and result.stderr.contains("motif.txt")
+  })
 }
 
 test "a chart says when it goes through the motif more than once" with scenarios {
@@ -52,6 +71,7 @@ test "an impossible motif exits with 1" with scenarios {
   with_motif(four_colors_on_three_strings, () => {
     stdout = "Impossible: no starting order and no knots make this motif repeat.\n"
     expect run_command("motif.txt") == CommandResult { exit_code: 1, stdout }
+    expect read_file("motif-chart.svg") is none
   })
 }
 
@@ -59,6 +79,7 @@ test "a search with no time gives no verdict, and exits with 3" with scenarios {
   with_motif(each(chevron, four_colors_on_three_strings), () => {
     stdout = "Out of time after 0s. The motif may still have a chart: try a longer --time.\n"
     expect run_command("motif.txt --time 0s") == CommandResult { exit_code: 3, stdout }
+    expect read_file("motif-chart.svg") is none
   })
 }
 
