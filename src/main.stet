@@ -8,6 +8,7 @@ import ./color { Palette }
 import ./deadline { Deadline }
 import ./instructions
 import ./motif_file { Design }
+import ./preview
 import ./search
 
 // Finds the strings and knots that tie a motif as a friendship bracelet.
@@ -68,8 +69,9 @@ fn save_pictures(options: Options, chart: Chart, palette: Palette) -> Text {
   folder: Path = options.out?.path() else "."
   io.make_folders(folder)
   io.save("{folder}/{name}-chart.svg", chart_picture.draw(chart, palette, name))
+  io.save("{folder}/{name}-preview.svg", preview.draw(chart, palette, name))
   place = if options.out is some(out) { " in {out.text()}" } else { "" }
-  "Saved {name}-chart.svg{place}"
+  "Saved {name}-chart.svg and {name}-preview.svg{place}"
 }
 
 // The file's name, without its folder or its extension.

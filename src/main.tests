@@ -34,7 +34,7 @@ test "a chevron gets the knots that every camper knows" with scenarios {
     FB  the left string knots forward, then back, and stays left
     BF  the right string knots backward, then forward, and stays right
 
-    Saved motif-chart.svg
+    Saved motif-chart.svg and motif-preview.svg
 
     """
 
@@ -44,7 +44,10 @@ test "a chevron gets the knots that every camper knows" with scenarios {
 test "pictures are named after the motif, and go in the folder that's asked for" with scenarios {
   with_motif(chevron, () => {
     expect run_command("motif.txt -o camp/ana").stdout.ends_with(" in camp/ana\n")
-    expect read_file("camp/ana/motif-chart.svg") is some(picture) and picture.contains("#ffd700")
+    for kind in ["chart", "preview"] {
+      picture = read_file("camp/ana/motif-{kind}.svg") else panic("not saved")
+      expect picture.contains("{kind}</title>") and picture.contains("#ffd700")
+    }
   })
 }
 
