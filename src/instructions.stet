@@ -28,15 +28,19 @@ pub fn write(chart: Chart, palette: Palette) -> Text {
 
   // As in the motif, an indented row leaves out the first string.
   for ties in chart.ties.chunks_by(tie => tie.row) {
-    number = "{ties[0].row + 1}".pad_start("{chart.rows()}".size)
     codes = ties.map(tie => tie.knot.code.pad_end(4)).join("")
-    text.add("Row {number}:  {"  ".repeat(ties[0].left)}{codes.trim_end()}\n")
+    text.add(
+      "{row_label(ties[0].row, chart.rows())}{"  ".repeat(ties[0].left)}{codes.trim_end()}\n"
+    )
   }
 
   text.add("\nAn indented row skips the first string. After the last row, go back to row 1.\n")
   for knot in Knot.all { text.add("{knot.code.pad_end(2)}  {how_to_tie(knot)}\n") }
   text
 }
+
+// The labels of all the rows have the same width.
+pub fn row_label(row: Int, rows: Int) -> Text { "Row {"{row + 1}".pad_start("{rows}".size)}:  " }
 
 pub table how_to_tie(knot: Knot) -> Str {
   :forward          => "the left string knots twice and ends on the right"

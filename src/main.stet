@@ -4,6 +4,7 @@ import io
 import system
 import ./chart { Chart }
 import ./chart_picture
+import ./clash
 import ./color { Palette }
 import ./deadline { Deadline }
 import ./instructions
@@ -41,7 +42,8 @@ fn read_design(file: cli.File) -> Design {
 
 fn run(options: Options) -> Exit {
   design = read_design(options.motif)
-  match search.find_chart(design.motif, Deadline.after(options.time)) {
+  limit = Deadline.after(options.time)
+  match search.find_chart(design.motif, limit) {
     :found(chart) => {
       saved = save_pictures(options, chart, design.palette) catch e {
         fail Failure { exit: :write_failed, message: "{e}" }
@@ -50,8 +52,8 @@ fn run(options: Options) -> Exit {
       print("{instructions.write(chart, design.palette)}\n{saved}\n")
       :charted
     }
-    :impossible(_) => {
-      print("Impossible: no starting order and no knots make this motif repeat.\n")
+    :impossible(untieable) => {
+      print(clash.explain(clash.narrow(untieable, limit)))
       :impossible
     }
     :out_of_time => {

@@ -72,7 +72,17 @@ const four_colors_on_three_strings = "R\n G\nB\n Y"
 
 test "an impossible motif exits with 1" with scenarios {
   with_motif(four_colors_on_three_strings, () => {
-    stdout = "Impossible: no starting order and no knots make this motif repeat.\n"
+    stdout = """
+      Impossible: no starting order and no knots make this motif repeat.
+      These knots clash, whatever the others are. Change at least one, or make it a dot:
+
+      Row 1:  R
+      Row 2:   G
+      Row 3:  B
+      Row 4:   Y
+
+      """
+
     expect run_command("motif.txt") == CommandResult { exit_code: 1, stdout }
     expect read_file("motif-chart.svg") is none
   })

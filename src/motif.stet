@@ -48,6 +48,13 @@ pub fn Motif.colors(self) -> List<Color> {
   found
 }
 
+// Returns the motif with this range of its cells made free.
+pub fn Motif.with_free_cells(self, from: Int, to: Int) -> Motif {
+  var cells = copy @cells
+  for at in from..to { cells[at].color = none }
+  Motif { ..self, cells }
+}
+
 // Writes the rows as a motif's file does.
 pub fn Motif.lines(self) -> List<Text> {
   var lines = List.filled(@rows, Text(""))

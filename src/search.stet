@@ -20,6 +20,16 @@ pub type Outcome = found(Chart) | impossible(Untieable) | out_of_time
 // A motif that has no chart, since not even this many copies of it can be tied in a row.
 pub type Untieable { pub readonly motif: Motif, pub readonly copies: Size }
 
+// Makes a short search of one length. Returns none if that doesn't show the motif to be untieable.
+pub fn Untieable.try_to_show(motif: Motif, copies: Size, deadline: Deadline) -> Untieable? {
+  var solver = Solver(Network.loose(motif, copies))
+  if solver.run(first_attempts, deadline) is :uncolorable {
+    Untieable { motif, copies }
+  } else {
+    none
+  }
+}
+
 // Each round adds one more length, and gives the shorter ones that are still open more effort.
 pub fn find_chart(motif: Motif, deadline: Deadline) -> Outcome {
   var loops = List<Question>(), bands = List<Question>(), copies: Size = 0
