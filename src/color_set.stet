@@ -3,9 +3,17 @@ import ./color { Color, color_count }
 
 pub type ColorSet { bits: u32 }
 
-pub fn ColorSet.empty() -> ColorSet { ColorSet { bits: 0 } }
+pub fn ColorSet.empty() -> ColorSet {
+  claim every color: Color { not result.has(color) }
 
-pub fn ColorSet.only(color: Color) -> ColorSet { ColorSet { bits: u32(1) << color } }
+  ColorSet { bits: 0 }
+}
+
+pub fn ColorSet.only(color: Color) -> ColorSet {
+  claim every other: Color { result.has(other) == (other == color) }
+
+  ColorSet { bits: u32(1) << color }
+}
 
 pub fn ColorSet.of(colors: [Color]) -> ColorSet {
   var set = ColorSet.empty()
@@ -15,7 +23,13 @@ pub fn ColorSet.of(colors: [Color]) -> ColorSet {
 
 pub fn ColorSet.has(self, color: Color) -> Bool { (@bits >> color) & 1 == 1 }
 
-pub fn ColorSet.is_empty(self) -> Bool { @bits == 0 }
+pub fn ColorSet.is_empty(self) -> Bool {
+  claim if result {
+    every color: Color { not @has(color) }
+  }
+
+  @bits == 0
+}
 
 pub fn ColorSet.count(self) -> Int { Int(@bits.count_ones()) }
 
@@ -25,11 +39,21 @@ pub fn ColorSet.list(self) -> List<Color> {
   List.filled_by(color_count, color => Color(color)).filter(color => @has(color))
 }
 
-pub fn ColorSet.union(self, other: ColorSet) -> ColorSet { ColorSet { bits: @bits | other.bits } }
+pub fn ColorSet.union(self, other: ColorSet) -> ColorSet {
+  claim every color: Color { result.has(color) == (@has(color) or other.has(color)) }
 
-pub fn ColorSet.common(self, other: ColorSet) -> ColorSet { ColorSet { bits: @bits & other.bits } }
+  ColorSet { bits: @bits | other.bits }
+}
+
+pub fn ColorSet.common(self, other: ColorSet) -> ColorSet {
+  claim every color: Color { result.has(color) == (@has(color) and other.has(color)) }
+
+  ColorSet { bits: @bits & other.bits }
+}
 
 pub fn ColorSet.without(self, color: Color) -> ColorSet {
+  claim every other: Color { result.has(other) == (@has(other) and other != color) }
+
   ColorSet { bits: @bits & ~ColorSet.only(color).bits }
 }
 

@@ -18,6 +18,16 @@ pub data Junction {
 
 pub fn Junction.segments(self) -> [Size; 4] { [@in_left, @in_right, @out_left, @out_right] }
 
+pub spec fn color_of(coloring: [Color], segment: Int) -> Color { coloring.get(segment) else 0 }
+
+// Some knot takes in and lets out these colors, and shows one that's wanted.
+pub spec fn Junction.fits(self, coloring: [Color]) -> Bool {
+  (left, right) = (color_of(coloring, @in_left), color_of(coloring, @in_right))
+  swapped = color_of(coloring, @out_right) == left and color_of(coloring, @out_left) == right
+  kept = color_of(coloring, @out_left) == left and color_of(coloring, @out_right) == right
+  (swapped or (kept and not @must_swap)) and (@wanted.has(left) or @wanted.has(right))
+}
+
 // Two strings of one color count as swapped, since a plain knot will do for them.
 pub fn Junction.swaps(self, coloring: [Color]) -> Bool {
   coloring[@out_right] == coloring[@in_left]
@@ -26,6 +36,11 @@ pub fn Junction.swaps(self, coloring: [Color]) -> Bool {
 // Segments are numbered from the top: the strings' starts, and then the two that leave each knot.
 // `ends` has the last segment of the string at each position.
 pub data Network { segments: Size, junctions: List<Junction>, ends: List<Size>, colors: ColorSet }
+
+pub spec fn Network.accepts(self, coloring: [Color]) -> Bool {
+  (every segment in 0..@segments { @colors.has(color_of(coloring, segment)) })
+    and every junction in @junctions { junction.fits(coloring) }
+}
 
 // A band of this many copies of the motif, whose colors may end in any order. A chart can be
 // repeated for as long as you like, so if this has no coloring, there's no chart of any length.

@@ -1,7 +1,7 @@
 // Colors a network by guessing and backtracking. It gives up on an attempt that goes badly and
 // starts again, beginning with the segments that gave the most trouble.
 import random
-import ./candidates { Candidates }
+import ./candidates { Candidates, allows, is_postponed }
 import ./color { Color }
 import ./color_set { ColorSet }
 import ./deadline { Deadline }
@@ -30,6 +30,11 @@ pub fn Solver.start_from(edit self, coloring: [Color]) {
 
 // Makes up to this many more attempts.
 pub fn Solver.run(edit self, attempts: Size, deadline: Deadline) -> Answer {
+  claim @network == old @network
+  claim if result is :uncolorable {
+    every coloring: [Color] { not @network.accepts(coloring) }
+  }
+
   for _ in 0..attempts {
     if deadline.has_passed() { break }
     @attempts += 1
@@ -42,13 +47,25 @@ pub fn Solver.run(edit self, attempts: Size, deadline: Deadline) -> Answer {
 }
 
 fn attempt(network: Network, edit guide: Guide, allowance: Int, deadline: Deadline) -> Answer {
+  claim if result is :uncolorable {
+    every coloring: [Color] { not network.accepts(coloring) }
+  }
+
   var candidates = Candidates(network)
   for junction in network.junctions {
+    invariant every coloring: [Color] {
+      if network.accepts(coloring) { allows(candidates.sets, coloring) }
+    }
+
     if not candidates.revise(junction) { return :uncolorable }
   }
 
   var unseen: Size = 0, dead_ends = 0  // `unseen` is the first change that hasn't been followed up.
   while dead_ends < allowance and not deadline.has_passed() {
+    invariant every coloring: [Color] {
+      if network.accepts(coloring) { candidates.keeps(coloring) }
+    }
+
     if follow_up(network, guide.touching, edit candidates, unseen) is some(stuck) {
       if not candidates.backtrack() { return :uncolorable }
       guide.blame(stuck)
@@ -75,9 +92,31 @@ fn follow_up(
   edit candidates: Candidates,
   first: Size,
 ) -> Junction? {
+  claim every coloring: [Color] {
+    if network.accepts(coloring) and (old candidates).keeps(coloring) {
+      if result is none {
+        candidates.keeps(coloring)
+      } else {
+        is_postponed(candidates.sets, candidates.trail, coloring)
+      }
+    }
+  }
+
   var at = first
   while at < candidates.trail.size {
+    invariant every coloring: [Color] {
+      if network.accepts(coloring) and (old candidates).keeps(coloring) {
+        candidates.keeps(coloring)
+      }
+    }
+
     for step in touching[candidates.trail[at].segment] {
+      invariant every coloring: [Color] {
+        if network.accepts(coloring) and (old candidates).keeps(coloring) {
+          candidates.keeps(coloring)
+        }
+      }
+
       junction = network.junctions[step]
       if not candidates.revise(junction) { return junction }
     }
