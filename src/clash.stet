@@ -1,11 +1,23 @@
 // Finds the knots that make a motif impossible, so that its author knows what to redraw.
 import ./deadline { Deadline }
 import ./instructions
+import ./motif { Cell, Motif }
 import ./search { Untieable }
+
+// Each cell of `part` is as it is in `whole`, or else is free.
+spec fn is_part_of(part: Motif, whole: Motif) -> Bool {
+  part.strings == whole.strings
+    and part.cells.size == whole.cells.size
+    and every at, cell in part.cells {
+      cell == whole.cells[at] or cell == Cell { ..whole.cells[at], color: none }
+    }
+}
 
 // Frees every cell that the motif can be shown to be impossible without. If time runs out, more
 // cells keep their colors than need to.
 pub fn narrow(untieable: Untieable, deadline: Deadline) -> Untieable {
+  claim is_part_of(result.motif, untieable.motif)
+
   var clash = copy untieable
   free_needless_cells(edit clash, 0, untieable.motif.cells.size, deadline)
   clash
@@ -13,6 +25,8 @@ pub fn narrow(untieable: Untieable, deadline: Deadline) -> Untieable {
 
 // Tries freeing all of these cells, or failing that, each half.
 fn free_needless_cells(edit clash: Untieable, from: Int, to: Int, deadline: Deadline) {
+  claim is_part_of(clash.motif, old clash.motif)
+
   if deadline.has_passed() { return }
   freer = clash.motif.with_free_cells(from, to)
   if Untieable.try_to_show(freer, clash.copies, deadline) is some(smaller) {

@@ -16,6 +16,8 @@ pub fn ColorSet.only(color: Color) -> ColorSet {
 }
 
 pub fn ColorSet.of(colors: [Color]) -> ColorSet {
+  claim every color in colors { result.has(color) }
+
   var set = ColorSet.empty()
   for color in colors { set = set.union(ColorSet.only(color)) }
   set
@@ -33,7 +35,13 @@ pub fn ColorSet.is_empty(self) -> Bool {
 
 pub fn ColorSet.count(self) -> Int { Int(@bits.count_ones()) }
 
-pub fn ColorSet.first(self) -> Color? { Color.of(Int(@bits.trailing_zeros())) }
+pub fn ColorSet.first(self) -> Color? {
+  claim every color: Color {
+    if @has(color) { result is some(first) and @has(first) }
+  }
+
+  Color.of(Int(@bits.trailing_zeros()))
+}
 
 pub fn ColorSet.list(self) -> List<Color> {
   List.filled_by(color_count, color => Color(color)).filter(color => @has(color))

@@ -40,6 +40,10 @@ pub fn knots_in_row(strings: Size, first_string: Size) -> Int { (strings - first
 
 // Returns each color that the motif has, in the order that they first appear.
 pub fn Motif.colors(self) -> List<Color> {
+  claim every cell in @cells {
+    if cell.color is some(wanted) { result.has(wanted) }
+  }
+
   var found = List<Color>()
   for cell in @cells {
     if cell.color is some(wanted) { found.push_unique(wanted) }

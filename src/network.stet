@@ -4,7 +4,7 @@
 import ./color { Color }
 import ./color_set { ColorSet }
 import ./motif { Cell, Motif }
-import ./plan { Knot, Plan }
+import ./plan { Knot, Plan, cell_at }
 
 // The four segments that meet at a knot, and the colors that it may show.
 pub data Junction {
@@ -36,19 +36,60 @@ pub fn Junction.swaps(self, coloring: [Color]) -> Bool {
 // Segments are numbered from the top: the strings' starts, and then the two that leave each knot.
 // `ends` has the last segment of the string at each position.
 pub data Network { segments: Size, junctions: List<Junction>, ends: List<Size>, colors: ColorSet }
+  where segments <= 1 << 48  // A coloring is a list, and no list is longer.
 
 pub spec fn Network.accepts(self, coloring: [Color]) -> Bool {
   (every segment in 0..@segments { @colors.has(color_of(coloring, segment)) })
     and every junction in @junctions { junction.fits(coloring) }
 }
 
+// The segment at a position, once this many knots have been tied.
+pub spec fn segment_at(motif: Motif, steps: Int, position: Int) -> Int {
+  claim if steps >= 0 and 0 <= position < motif.strings { 0 <= result < motif.strings + 2 * steps }
+
+  if steps <= 0 { return position }
+  side = position - cell_at(motif, steps - 1).left
+  if 0 <= side <= 1 {
+    motif.strings + 2 * (steps - 1) + side
+  } else {
+    segment_at(motif, steps - 1, position)
+  }
+}
+
+pub spec fn Junction.is_step_of(self, motif: Motif, step: Int, colors: ColorSet) -> Bool {
+  cell = cell_at(motif, step)
+  @in_left == segment_at(motif, step, cell.left)
+    and @in_right == segment_at(motif, step, cell.left + 1)
+    and @out_left == segment_at(motif, step + 1, cell.left)
+    and @out_right == segment_at(motif, step + 1, cell.left + 1)
+    and not @must_swap
+    and if cell.color is some(wanted) {
+      @wanted.has(wanted) and colors.has(wanted)
+    } else {
+      @wanted == colors
+    }
+}
+
+// The network asks no more than that the motif be tied for some number of steps.
+pub spec fn Network.is_band_of(self, motif: Motif) -> Bool {
+  @segments == motif.strings + 2 * @junctions.size
+    and @colors.has(@colors.first() else 0)
+    and every step, junction in @junctions { junction.is_step_of(motif, step, @colors) }
+}
+
 // A band of this many copies of the motif, whose colors may end in any order. A chart can be
 // repeated for as long as you like, so if this has no coloring, there's no chart of any length.
 pub fn Network.loose(motif: Motif, copies: Size) -> Network {
+  claim result.is_band_of(motif)
+
   colors = string_colors(motif)
   var ends = List.filled_by(motif.strings, position => Size(position))
   var junctions = List<Junction>()
   for step in 0..copies * motif.cells.size {
+    invariant junctions.size == step and ends.size == motif.strings
+    invariant every position, end in ends { end == segment_at(motif, step, position) }
+    invariant every done, junction in junctions { junction.is_step_of(motif, done, colors) }
+
     cell = motif.cells[step % motif.cells.size]
     junction = Junction {
       in_left: ends[cell.left],
@@ -83,6 +124,11 @@ pub fn Network.looped(motif: Motif, copies: Size) -> Network {
 // Other colors never help, since such a string could be dyed in one of these instead. If every cell
 // is free, any one color will do.
 fn string_colors(motif: Motif) -> ColorSet {
+  claim result.has(result.first() else 0)
+  claim every cell in motif.cells {
+    if cell.color is some(wanted) { result.has(wanted) }
+  }
+
   used = motif.colors()
   if used.is_empty() { ColorSet.only(0) } else { ColorSet.of(used) }
 }

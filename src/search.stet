@@ -5,12 +5,14 @@
 // tied at all, and a no to that one rules out every chart. There are only so many string orders,
 // so a band that can go on for long enough has to repeat one. Given time, one side always wins.
 import ./chart { Chart }
+import ./color { Color }
 import ./deadline { Deadline }
 import ./motif { Motif }
 import ./network { Network }
 import ./plan { Plan }
 import ./simplify
 import ./solver { Solver }
+import ./soundness { has_no_chart, uncolorable_band_has_no_chart }
 
 // A question gets this many attempts in its first round, and twice as many in each one after.
 const first_attempts = 32
@@ -19,11 +21,15 @@ pub type Outcome = found(Chart) | impossible(Untieable) | out_of_time
 
 // A motif that has no chart, since not even this many copies of it can be tied in a row.
 pub type Untieable { pub readonly motif: Motif, pub readonly copies: Size }
+  claim has_no_chart(@motif)
 
 // Makes a short search of one length. Returns none if that doesn't show the motif to be untieable.
 pub fn Untieable.try_to_show(motif: Motif, copies: Size, deadline: Deadline) -> Untieable? {
+  claim if result is some(untieable) { untieable.motif == motif }
+
   var solver = Solver(Network.loose(motif, copies))
   if solver.run(first_attempts, deadline) is :uncolorable {
+    proof uncolorable_band_has_no_chart(solver.network, motif)
     Untieable { motif, copies }
   } else {
     none
@@ -32,8 +38,14 @@ pub fn Untieable.try_to_show(motif: Motif, copies: Size, deadline: Deadline) -> 
 
 // Each round adds one more length, and gives the shorter ones that are still open more effort.
 pub fn find_chart(motif: Motif, deadline: Deadline) -> Outcome {
+  // Whatever the clock does, a verdict is right, and is about this motif.
+  claim if result is :found(chart) { chart.motif == motif }
+  claim if result is :impossible(untieable) { untieable.motif == motif and has_no_chart(motif) }
+
   var loops = List<Question>(), bands = List<Question>(), copies: Size = 0
   while not deadline.has_passed() {
+    invariant every question in bands { question.solver.network.is_band_of(motif) }
+
     copies += 1
     loops.push(Question { copies, solver: Solver(Network.looped(motif, copies)) })
     for edit question in loops {
@@ -48,6 +60,7 @@ pub fn find_chart(motif: Motif, deadline: Deadline) -> Outcome {
     bands.push(Question { copies: copies + 1, solver: Solver(Network.loose(motif, copies + 1)) })
     for edit question in bands {
       if question.ask(deadline) is :uncolorable {
+        proof uncolorable_band_has_no_chart(question.solver.network, motif)
         return :impossible(Untieable { motif, copies: question.copies })
       }
     }
@@ -68,6 +81,11 @@ type Question {
 }
 
 fn Question.ask(edit self, deadline: Deadline) -> solver.Answer {
+  claim @solver.network == old @solver.network
+  claim if result is :uncolorable {
+    every coloring: [Color] { not @solver.network.accepts(coloring) }
+  }
+
   answer = @solver.run(@attempts, deadline)
   @attempts *= 2
   @is_open = answer is :undecided
@@ -76,6 +94,8 @@ fn Question.ask(edit self, deadline: Deadline) -> solver.Answer {
 
 // Ends the chart at the first copy after which the colors are back in their starting order.
 fn shortest_chart(motif: Motif, plan: Plan) -> Chart {
+  claim result.motif == motif
+
   for steps in motif.cells.size..=plan.knots.size by motif.cells.size {
     shorter = Plan { start: copy plan.start, knots: copy plan.knots[..steps] }
     if Chart.of(motif, shorter) is some(chart) { return chart }
