@@ -41,6 +41,10 @@ fn read_design(file: cli.File) -> Design {
 }
 
 fn run(options: Options) -> Exit {
+  // Only the search's own verdict, which is proved, is reported as impossible.
+  claim if succeeds and result is :impossible { search.find_chart returned :impossible(_) }
+  claim before clash.explain(_) { search.find_chart returned :impossible(_) }
+
   design = read_design(options.motif)
   limit = Deadline.after(options.time)
   match search.find_chart(design.motif, limit) {
