@@ -1,0 +1,55 @@
+#!/bin/sh
+# Runs the built program, $PROGRAM, on the examples and against a real clock.
+set -eu
+
+examples=$(dirname "$0")/../examples
+
+# Runs the program, keeps what it prints in the file out, and checks its exit code.
+expect_exit() {
+  expected=$1
+  shift
+  code=0
+  "$PROGRAM" "$@" > out 2>&1 || code=$?
+  [ "$code" = "$expected" ] || { echo "$*: exit code $code, not $expected: $(cat out)"; exit 1; }
+}
+
+expect_line() {
+  grep -q -- "$1" out || { echo "expected '$1' in: $(cat out)"; exit 1; }
+}
+
+# Writes a motif of diamonds, for this many strings and rows.
+diamonds() {
+  awk -v strings="$1" -v rows="$2" 'BEGIN {
+    for (row = 0; row < rows; row++) {
+      for (left = row % 2; left + 1 < strings; left += 2) {
+        across = left % 12 - 6; down = row % 12 - 6
+        printf "%s", ((across < 0 ? -across : across) + (down < 0 ? -down : down)) % 4 ? "R" : "W"
+      }
+      print ""
+    }
+  }'
+}
+
+for name in chevron daisies hearts; do
+  expect_exit 0 "$examples/$name.txt" --out pictures
+  for kind in chart preview; do
+    [ "$(tail -n 1 "pictures/$name-$kind.svg")" = "</svg>" ]
+  done
+done
+
+expect_exit 1 "$examples/crowded.txt"
+expect_line '^Impossible'
+[ ! -e crowded-chart.svg ]
+
+# This is wider than most bracelets.
+diamonds 32 48 > wide.txt
+expect_exit 0 wide.txt --time 60s
+expect_line '^32 strings, repeating every 48 rows$'
+
+# This has half a million knots. The search has to stop soon after its limit, and give no verdict.
+diamonds 1000 1000 > huge.txt
+began=$(date +%s)
+expect_exit 3 huge.txt --time 1s
+expect_line '^Out of time after 1s'
+[ $(($(date +%s) - began)) -lt 20 ]
+[ ! -e huge-chart.svg ]
