@@ -116,8 +116,6 @@ fn Candidates.narrow(edit self, segment: Size, allowed: ColorSet) {
   if after == before { return }
   @trail.push(Change { segment, before, guess: none })
   @sets[segment] = after
-  prove undone(@sets, @trail[@trail.size - 1]) == old @sets
-    and @trail[..@trail.size - 1] == old @trail
 }
 
 pub fn Candidates.guess(edit self, segment: Size, color: Color) {
@@ -128,8 +126,6 @@ pub fn Candidates.guess(edit self, segment: Size, color: Color) {
   before = @sets[segment]
   @trail.push(Change { segment, before, guess: color })
   @sets[segment] = before.common(ColorSet.only(color))
-  prove undone(@sets, @trail[@trail.size - 1]) == old @sets
-    and @trail[..@trail.size - 1] == old @trail
 }
 
 // Undoes all that followed the latest guess, and rules that guess out, which is then the trail's

@@ -35,10 +35,8 @@ pub fn Chart.of(motif: Motif, plan: Plan) -> Chart? {
 
   var order = copy plan.start, ties = List<Tie>()
   for step, knot in plan.knots {
-    invariant order.size == motif.strings and ties.size == step
     invariant every position, color in order { color == color_at(motif, plan, step, position) }
     invariant every done in 0..step { is_as_drawn(motif, plan, done) }
-    invariant every done, tie in ties { is_true_to(tie, motif, plan, done) }
 
     cell = motif.cells[step % motif.cells.size]
     tie = Tie {

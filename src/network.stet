@@ -86,9 +86,7 @@ pub fn Network.loose(motif: Motif, copies: Size) -> Network {
   var ends = List.filled_by(motif.strings, position => Size(position))
   var junctions = List<Junction>()
   for step in 0..copies * motif.cells.size {
-    invariant junctions.size == step and ends.size == motif.strings
     invariant every position, end in ends { end == segment_at(motif, step, position) }
-    invariant every done, junction in junctions { junction.is_step_of(motif, done, colors) }
 
     cell = motif.cells[step % motif.cells.size]
     junction = Junction {

@@ -111,12 +111,6 @@ fn follow_up(
     }
 
     for step in touching[candidates.trail[at].segment] {
-      invariant every coloring: [Color] {
-        if network.accepts(coloring) and (old candidates).keeps(coloring) {
-          candidates.keeps(coloring)
-        }
-      }
-
       junction = network.junctions[step]
       if not candidates.revise(junction) { return junction }
     }

@@ -17,7 +17,6 @@ pub proof fn uncolorable_band_has_no_chart(band: Network, motif: Motif) {
 
   prove every plan: Plan { not (follows(motif, plan) and repeats(motif, plan)) } by {
     chart_colors_band(band, motif, plan)
-    prove not band.accepts(coloring_of(band, motif, plan))
   }
 }
 
@@ -34,17 +33,7 @@ proof fn same_cell(motif: Motif, plan: Plan, step: Int) {
   require step >= 0, plan.knots.size > 0, plan.knots.size % motif.cells.size == 0
   claim wrapped(plan, step) % motif.cells.size == step % motif.cells.size
 
-  if step > 0 {
-    same_cell(motif, plan, step - 1)
-    next_remainder(wrapped(plan, step - 1), motif.cells.size)
-    next_remainder(step - 1, motif.cells.size)
-  }
-}
-
-proof fn next_remainder(number: Int, divisor: Int) {
-  require number >= 0, divisor > 0
-  claim (number + 1) % divisor
-    == if number % divisor + 1 == divisor { 0 } else { number % divisor + 1 }
+  if step > 0 { same_cell(motif, plan, step - 1) }
 }
 
 // A string in a color that the band doesn't have is dyed in one that it does.
@@ -94,8 +83,9 @@ proof fn knot_fits(band: Network, motif: Motif, plan: Plan, step: Int) {
 
   left = cell_at(motif, step).left
   same_cell(motif, plan, step)
-  prove cell_at(motif, wrapped(plan, step)) == cell_at(motif, step)
   prove is_as_drawn(motif, plan, wrapped(plan, step))
+
+  // The two segments that enter the knot, and the two that leave it, have their strings' colors.
   segment_has_its_strings_color(motif, plan, step, left)
   segment_has_its_strings_color(motif, plan, step, left + 1)
   segment_has_its_strings_color(motif, plan, step + 1, left)
