@@ -15,3 +15,16 @@
 4. If I'm told that my motif is impossible, no starting order and no knots will tie it.
 5. A search that runs out of time says so, and is never reported as impossible.
 6. The chart, the preview and the printed steps all show the same bracelet.
+
+## Other rules
+- Shorter charts are tried first, and a chart ends at the first copy of the motif that brings the
+  colors back. It isn't promised to be the shortest, or to have the fewest knots that turn back.
+- The time limit covers the search, making the knots plainer and narrowing a clash, but not reading
+  or drawing. If it ends once there is a verdict, the verdict stands, and the chart or the
+  clash is just less tidy. Otherwise a motif always gets the same answer.
+- A motif may have other clashes beside the one that's shown.
+- A dot can come out differently in each copy of the motif within a chart.
+- A motif is refused if it has only dots, gives a letter a color twice or a see-through one, or uses
+  two letters that have the same color.
+- Pictures replace those of the same name. A run that finds no chart saves and removes nothing.
+- The preview shows the chart at least three times, and at least 56 rows.
