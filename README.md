@@ -66,4 +66,5 @@ These are about the motif once it's been read. src/plan.stet defines what it mea
   of the strings, on 800 small motifs.
 - The printed steps and the pictures. Tests tie a bracelet from the text alone and from the chart's
   SVG alone, and compare the preview's knots with the motif.
-- That it stops at its time limit, prefers plain knots, and leaves needless knots out of a clash.
+- Printing a clash, and leaving needless knots out of it.
+- That the search stops at its time limit, and prefers plain knots.
