@@ -1,11 +1,13 @@
 // A motif says which color each knot of the band has to show.
 import ./color { Color }
+import ./stagger { Place, is_staggered }
 
 // The place of one knot, which joins the strings at positions `left` and `left + 1`. A cell with
 // no color is free, and may show any.
 pub data Cell { row: Size, left: Size, color: Color? }
 
-// The cells are in the order that they're tied: row by row, from left to right.
+pub spec fn Cell.place(self) -> Place { Place { row: @row, left: @left } }
+
 pub type Motif {
   pub readonly strings: Size,
   pub readonly rows: Size,
@@ -16,19 +18,59 @@ pub type Motif {
   // Each knot joins two neighboring strings that the band has.
   claim every cell in @cells { cell.left + 1 < @strings }
 
+  // The rows come in pairs, so the stagger goes on unbroken from one copy to the next.
+  claim @rows % 2 == 0 and @cells[0].left <= 1
+  claim is_staggered(@cells.map(cell => cell.place()), @strings, @rows, @cells[0].left)
+
 // Lays out rows of colors, whose pairings are staggered in alternate rows. The first row starts
 // with the second string if it's indented. Every row has to have a color for each of its pairs.
 pub fn Motif.new(strings: Size, starts_indented: Bool, rows: [List<Color?>]) -> Motif {
   require strings >= 3, rows.size > 0, rows.size % 2 == 0
+  claim result.strings == strings and result.rows == rows.size
+  claim (result.cells[0].left == 1) == starts_indented
+  claim every cell in result.cells { cell.color == rows[cell.row][cell.left / 2] }
 
   var cells = List<Cell>()
+  spec top = first_string(0, starts_indented)
   for row, row_colors in rows {
+    invariant is_laid_up_to(Place { row, left: 0 }, cells, strings, rows, top)
+
     first = first_string(row, starts_indented)
     if row_colors.size != knots_in_row(strings, first) { panic("a row doesn't fit the strings") }
-    for at, color in row_colors { cells.push(Cell { row, left: first + 2 * at, color }) }
+    for at, color in row_colors {
+      invariant is_laid_up_to(Place { row, left: first + 2 * at }, cells, strings, rows, top)
+
+      cells.push(Cell { row, left: first + 2 * at, color })
+    }
   }
 
+  prove Place { row: 0, left: top }.is_pair(strings, rows.size, top)
+  prove cells[0].left == top
   Motif { strings, rows: rows.size, cells }
+}
+
+// The cells are those of the pairs that come before `next`, with the colors that the rows give.
+spec fn is_laid_up_to(
+  next: Place,
+  cells: [Cell],
+  strings: Int,
+  rows: [List<Color?>],
+  top: Int,
+) -> Bool {
+  (every cell in cells {
+    cell.place().is_pair(strings, rows.size, top)
+      and cell.place().is_before(next)
+      and cell.left / 2 < rows[cell.row].size
+      and cell.color == rows[cell.row][cell.left / 2]
+  })
+    and (every later in 0..cells.size {
+      every earlier in 0..later { cells[earlier].place().is_before(cells[later].place()) }
+    })
+    and every place: Place {
+      if place.is_pair(strings, rows.size, top) and place.is_before(next) {
+        any cell in cells { cell.place() == place }
+      }
+    }
 }
 
 // Returns the position of the leftmost string that's knotted in this row.
