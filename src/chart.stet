@@ -1,8 +1,11 @@
 // A chart is a plan that has been tied on paper and found right. Only this module can make one, and
 // everything that's printed or drawn comes from one.
+part proofs/chart
+
 import ./color { Color }
 import ./motif { Motif }
-import ./plan { Knot, Plan, cell_at, color_at, follows, is_as_drawn, repeats, shown_at }
+import ./plan { Knot, Plan, cell_at, color_at, follows, is_as_drawn, place_at, repeats, shown_at }
+import ./stagger { Place, is_staggered }
 
 // One knot of a chart, with the colors of the two strings that enter it.
 pub data Tie { row: Int, left: Size, knot: Knot, left_color: Color, right_color: Color }
@@ -11,10 +14,12 @@ pub fn Tie.shown(self) -> Color {
   if @knot.shows_left { @left_color } else { @right_color }
 }
 
+pub spec fn Tie.place(self) -> Place { Place { row: @row, left: @left } }
+
 // The tie is at its step's place, and has the colors that the earlier knots really bring there.
 spec fn is_true_to(tie: Tie, motif: Motif, plan: Plan, step: Int) -> Bool {
   plan.knots.get(step) == tie.knot
-    and tie.left == cell_at(motif, step).left
+    and tie.place() == place_at(motif, step)
     and tie.left_color == color_at(motif, plan, step, tie.left)
     and tie.right_color == color_at(motif, plan, step, tie.left + 1)
     and tie.shown() == shown_at(motif, plan, step)
@@ -60,3 +65,12 @@ pub fn Chart.of(motif: Motif, plan: Plan) -> Chart? {
 pub fn Chart.copies(self) -> Int { @ties.size / @motif.cells.size }
 
 pub fn Chart.rows(self) -> Int { @copies() * @motif.rows }
+
+// The steps and the pictures put each knot at its row and its position. So no two knots may land on
+// one spot or share a string in a row, and there may be no hole, even between copies of the motif.
+pub proof fn knots_fill_the_rows(chart: Chart) {
+  spec places = chart.ties.map(tie => tie.place())
+  claim is_staggered(places, chart.motif.strings, chart.rows(), chart.motif.cells[0].left)
+
+  copies_are_staggered(chart.motif, chart.copies(), places)
+}

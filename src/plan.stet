@@ -2,6 +2,7 @@
 // terms.
 import ./color { Color }
 import ./motif { Cell, Motif }
+import ./stagger { Place }
 
 // The working string is wrapped twice around the other, so the knot shows the working string's
 // color. Two wraps in one direction swap the strings, and one in each leaves them in place.
@@ -19,6 +20,12 @@ pub data Plan { start: List<Color>, knots: List<Knot> }
 // The cell that a step ties. After its last cell, the motif begins again.
 pub spec fn cell_at(motif: Motif, step: Int) -> Cell {
   motif.cells[step.floor_mod(motif.cells.size)]
+}
+
+// Where a step's knot lies on the band. Each copy of the motif begins below the one before.
+pub spec fn place_at(motif: Motif, step: Int) -> Place {
+  cell = cell_at(motif, step)
+  Place { row: step / motif.cells.size * motif.rows + cell.row, left: cell.left }
 }
 
 // The color of the string at a position, once this many knots have been tied.
