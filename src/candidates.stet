@@ -43,6 +43,52 @@ pub spec fn Candidates.keeps(self, coloring: [Color]) -> Bool {
   allows(@sets, coloring) or is_postponed(@sets, @trail, coloring)
 }
 
+// A coloring that the search finds fits, because it never overlooks a broken junction: one whose
+// four segments are down to one color each, which no knot joins.
+pub spec fn is_broken(junction: Junction, sets: [ColorSet]) -> Bool {
+  left = only_color(sets, junction.in_left) else return false
+  right = only_color(sets, junction.in_right) else return false
+  out_left = only_color(sets, junction.out_left) else return false
+  out_right = only_color(sets, junction.out_right) else return false
+  not junction.joins(left, right, out_left, out_right)
+}
+
+pub spec fn only_color(sets: [ColorSet], segment: Int) -> Color? {
+  set = try sets.get(segment)
+  color = try set.first()
+  if set == ColorSet.only(color) { color } else { none }
+}
+
+// If the junction is broken, following up the changes from `first` on will lead to it.
+pub spec fn Candidates.watches(self, junction: Junction, first: Int) -> Bool {
+  not is_broken(junction, @sets)
+    or any at in 0..@trail.size { at >= first and junction.meets(@trail[at].segment) }
+}
+
+// Whichever guess is taken back, the junction won't be broken then.
+pub spec fn can_go_back(junction: Junction, sets: [ColorSet], trail: [Change]) -> Bool {
+  decreases trail.size
+
+  change = trail.last() else return true
+  earlier = undone(sets, change)
+  if change.guess is not none and is_broken(junction, earlier) { return false }
+  can_go_back(junction, earlier, trail[..trail.size - 1])
+}
+
+// Nothing has been guessed or taken back since `earlier`, and each change is on the trail.
+pub spec fn Candidates.follows_from(self, earlier: Candidates) -> Bool {
+  @sets.size == earlier.sets.size
+    and @trail.size >= earlier.trail.size
+    and (every at, change in earlier.trail { @trail[at] == change })
+    and (every segment in 0..@sets.size {
+      @sets[segment] == earlier.sets[segment]
+        or any at in earlier.trail.size..@trail.size { @trail[at].segment == segment }
+    })
+    and every junction: Junction {
+      if can_go_back(junction, earlier.sets, earlier.trail) { can_go_back(junction, @sets, @trail) }
+    }
+}
+
 pub fn Candidates.new(network: Network) -> Candidates {
   claim every coloring: [Color] {
     if network.accepts(coloring) { allows(result.sets, coloring) }
@@ -62,6 +108,9 @@ pub fn Candidates.revise(edit self, junction: Junction) -> Bool {
   claim every coloring: [Color] {
     if is_postponed(old @sets, old @trail, coloring) { is_postponed(@sets, @trail, coloring) }
   }
+
+  claim @follows_from(old self)
+  claim if is_broken(junction, old @sets) { not result }
 
   (in_left, in_right) = (@sets[junction.in_left], @sets[junction.in_right])
   (out_left, out_right) = (@sets[junction.out_left], @sets[junction.out_right])
@@ -90,6 +139,11 @@ fn pair_up(left: ColorSet, right: ColorSet, wanted: ColorSet) -> Pair {
     }
   }
 
+  claim result.left.is_empty()
+    == (left.is_empty()
+      or right.is_empty()
+      or (left.common(wanted).is_empty() and right.common(wanted).is_empty()))
+
   if left.is_empty() or right.is_empty() {
     return Pair { left: ColorSet.empty(), right: ColorSet.empty() }
   }
@@ -111,6 +165,8 @@ fn Candidates.narrow(edit self, segment: Size, allowed: ColorSet) {
     if is_postponed(old @sets, old @trail, coloring) { is_postponed(@sets, @trail, coloring) }
   }
 
+  claim @follows_from(old self)
+
   before = @sets[segment]
   after = before.common(allowed)
   if after == before { return }
@@ -121,6 +177,13 @@ fn Candidates.narrow(edit self, segment: Size, allowed: ColorSet) {
 pub fn Candidates.guess(edit self, segment: Size, color: Color) {
   claim every coloring: [Color] {
     if (old self).keeps(coloring) { @keeps(coloring) }
+  }
+
+  claim @sets.size == old @sets.size
+  claim every junction: Junction {
+    if not is_broken(junction, old @sets) and can_go_back(junction, old @sets, old @trail) {
+      @watches(junction, @trail.size - 1) and can_go_back(junction, @sets, @trail)
+    }
   }
 
   before = @sets[segment]
@@ -135,7 +198,18 @@ pub fn Candidates.backtrack(edit self) -> Bool {
     if is_postponed(old @sets, old @trail, coloring) { result and @keeps(coloring) }
   }
 
+  claim @sets.size == old @sets.size
+  claim every junction: Junction {
+    if result and can_go_back(junction, old @sets, old @trail) {
+      @watches(junction, @trail.size - 1) and can_go_back(junction, @sets, @trail)
+    }
+  }
+
   while @trail.pop() is some(change) {
+    invariant every junction: Junction {
+      if can_go_back(junction, old @sets, old @trail) { can_go_back(junction, @sets, @trail) }
+    }
+
     invariant every coloring: [Color] {
       if is_postponed(old @sets, old @trail, coloring) { is_postponed(@sets, @trail, coloring) }
     }

@@ -33,12 +33,20 @@ pub fn ColorSet.is_empty(self) -> Bool {
   @bits == 0
 }
 
-pub fn ColorSet.count(self) -> Int { Int(@bits.count_ones()) }
+pub fn ColorSet.count(self) -> Int {
+  claim every color: Color {
+    if result <= 1 and @has(color) { self == ColorSet.only(color) }
+  }
+
+  Int(@bits.count_ones())
+}
 
 pub fn ColorSet.first(self) -> Color? {
   claim every color: Color {
     if @has(color) { result is some(first) and @has(first) }
   }
+
+  claim if result is some(first) { @has(first) }
 
   Color.of(Int(@bits.trailing_zeros()))
 }
@@ -55,6 +63,12 @@ pub fn ColorSet.union(self, other: ColorSet) -> ColorSet {
 
 pub fn ColorSet.common(self, other: ColorSet) -> ColorSet {
   claim every color: Color { result.has(color) == (@has(color) and other.has(color)) }
+
+  claim every color: Color {
+    if self == ColorSet.only(color) {
+      result == if other.has(color) { self } else { ColorSet.empty() }
+    }
+  }
 
   ColorSet { bits: @bits & other.bits }
 }

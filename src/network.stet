@@ -18,14 +18,32 @@ pub data Junction {
 
 pub fn Junction.segments(self) -> [Size; 4] { [@in_left, @in_right, @out_left, @out_right] }
 
+pub spec fn Junction.meets(self, segment: Int) -> Bool {
+  segment == @in_left or segment == @in_right or segment == @out_left or segment == @out_right
+}
+
 pub spec fn color_of(coloring: [Color], segment: Int) -> Color { coloring.get(segment) else 0 }
 
 // Some knot takes in and lets out these colors, and shows one that's wanted.
-pub spec fn Junction.fits(self, coloring: [Color]) -> Bool {
-  (left, right) = (color_of(coloring, @in_left), color_of(coloring, @in_right))
-  swapped = color_of(coloring, @out_right) == left and color_of(coloring, @out_left) == right
-  kept = color_of(coloring, @out_left) == left and color_of(coloring, @out_right) == right
+pub spec fn Junction.joins(
+  self,
+  left: Color,
+  right: Color,
+  out_left: Color,
+  out_right: Color,
+) -> Bool {
+  swapped = out_right == left and out_left == right
+  kept = out_left == left and out_right == right
   (swapped or (kept and not @must_swap)) and (@wanted.has(left) or @wanted.has(right))
+}
+
+pub spec fn Junction.fits(self, coloring: [Color]) -> Bool {
+  @joins(
+    color_of(coloring, @in_left),
+    color_of(coloring, @in_right),
+    color_of(coloring, @out_left),
+    color_of(coloring, @out_right),
+  )
 }
 
 // Two strings of one color count as swapped, since a plain knot will do for them.
@@ -41,6 +59,11 @@ pub data Network { segments: Size, junctions: List<Junction>, ends: List<Size>, 
 pub spec fn Network.accepts(self, coloring: [Color]) -> Bool {
   (every segment in 0..@segments { @colors.has(color_of(coloring, segment)) })
     and every junction in @junctions { junction.fits(coloring) }
+}
+
+// The coloring has a color for each segment, and a knot fits each junction.
+pub spec fn Network.is_colored_by(self, coloring: [Color]) -> Bool {
+  coloring.size == @segments and every junction in @junctions { junction.fits(coloring) }
 }
 
 // The segment at a position, once this many knots have been tied.

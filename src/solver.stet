@@ -1,7 +1,7 @@
 // Colors a network by guessing and backtracking. It gives up on an attempt that goes badly and
 // starts again, beginning with the segments that gave the most trouble.
 import random
-import ./candidates { Candidates, allows, is_postponed }
+import ./candidates { Candidates, allows, can_go_back, is_broken, is_postponed, only_color }
 import ./color { Color }
 import ./color_set { ColorSet }
 import ./deadline { Deadline }
@@ -17,6 +17,17 @@ const blame_growth = 1.01
 pub type Answer = colored(List<Color>) | uncolorable | undecided
 
 pub type Solver { pub readonly network: Network, guide: Guide, attempts: Size = 0 }
+  claim lists_junctions(@guide.touching, @network)
+
+// Each junction is listed under each of its segments.
+spec fn lists_junctions(touching: [List<Size>], network: Network) -> Bool {
+  touching.size == network.segments
+    and every step, junction in network.junctions { is_listed(touching, step, junction) }
+}
+
+spec fn is_listed(touching: [List<Size>], step: Int, junction: Junction) -> Bool {
+  every segment in junction.segments() { segment < touching.size and touching[segment].has(step) }
+}
 
 pub fn Solver.new(take network: Network) -> Solver {
   guide = Guide(network)
@@ -31,6 +42,7 @@ pub fn Solver.start_from(edit self, coloring: [Color]) {
 // Makes up to this many more attempts.
 pub fn Solver.run(edit self, attempts: Size, deadline: Deadline) -> Answer {
   claim @network == old @network
+  claim if result is :colored(coloring) { @network.is_colored_by(coloring) }
   claim if result is :uncolorable {
     every coloring: [Color] { not @network.accepts(coloring) }
   }
@@ -47,12 +59,20 @@ pub fn Solver.run(edit self, attempts: Size, deadline: Deadline) -> Answer {
 }
 
 fn attempt(network: Network, edit guide: Guide, allowance: Int, deadline: Deadline) -> Answer {
+  proved require lists_junctions(guide.touching, network)
+  claim guide.touching == old guide.touching
+  claim if result is :colored(coloring) { network.is_colored_by(coloring) }
   claim if result is :uncolorable {
     every coloring: [Color] { not network.accepts(coloring) }
   }
 
   var candidates = Candidates(network)
-  for junction in network.junctions {
+  for step, junction in network.junctions {
+    invariant every done in 0..step { candidates.watches(network.junctions[done], 0) }
+    invariant every other in network.junctions {
+      can_go_back(other, candidates.sets, candidates.trail)
+    }
+
     invariant every coloring: [Color] {
       if network.accepts(coloring) { allows(candidates.sets, coloring) }
     }
@@ -62,6 +82,12 @@ fn attempt(network: Network, edit guide: Guide, allowance: Int, deadline: Deadli
 
   var unseen: Size = 0, dead_ends = 0  // `unseen` is the first change that hasn't been followed up.
   while dead_ends < allowance and not deadline.has_passed() {
+    invariant candidates.sets.size == network.segments
+    invariant every junction in network.junctions {
+      candidates.watches(junction, unseen)
+        and can_go_back(junction, candidates.sets, candidates.trail)
+    }
+
     invariant every coloring: [Color] {
       if network.accepts(coloring) { candidates.keeps(coloring) }
     }
@@ -71,9 +97,8 @@ fn attempt(network: Network, edit guide: Guide, allowance: Int, deadline: Deadli
       guide.blame(stuck)
       dead_ends += 1
     } else {
-      (segment, color) = guide.next_guess(network, candidates.sets) else return :colored(
-        candidates.sets.map(set => set.first() else panic("one color is left"))
-      )
+      (segment, color) = guide.next_guess(network, candidates.sets)
+        else return :colored(remaining_colors(candidates.sets))
 
       candidates.guess(segment, color)
     }
@@ -84,6 +109,14 @@ fn attempt(network: Network, edit guide: Guide, allowance: Int, deadline: Deadli
   :undecided
 }
 
+fn remaining_colors(sets: [ColorSet]) -> List<Color> {
+  proved require every set in sets { set.count() <= 1 }
+  claim result.size == sets.size
+  claim every segment, color in result { only_color(sets, segment) == color }
+
+  sets.map(set => set.first() else panic("one color is left"))
+}
+
 // Revises the junctions beside each change from `first` on, including the changes that this makes.
 // Returns a junction where no knot fits, if it comes to one.
 fn follow_up(
@@ -92,6 +125,7 @@ fn follow_up(
   edit candidates: Candidates,
   first: Size,
 ) -> Junction? {
+  proved require lists_junctions(touching, network)
   claim every coloring: [Color] {
     if network.accepts(coloring) and (old candidates).keeps(coloring) {
       if result is none {
@@ -102,15 +136,36 @@ fn follow_up(
     }
   }
 
+  claim candidates.follows_from(old candidates)
+  claim every junction in network.junctions {
+    if result is none and (old candidates).watches(junction, first) {
+      not is_broken(junction, candidates.sets)
+    }
+  }
+
   var at = first
   while at < candidates.trail.size {
+    invariant candidates.follows_from(old candidates)
+    invariant every junction in network.junctions {
+      if (old candidates).watches(junction, first) { candidates.watches(junction, at) }
+    }
+
     invariant every coloring: [Color] {
       if network.accepts(coloring) and (old candidates).keeps(coloring) {
         candidates.keeps(coloring)
       }
     }
 
-    for step in touching[candidates.trail[at].segment] {
+    steps = touching[candidates.trail[at].segment]
+    for next, step in steps {
+      invariant candidates.follows_from(old candidates)
+      invariant every other, junction in network.junctions {
+        if (old candidates).watches(junction, first) {
+          candidates.watches(junction, at + 1)
+            or any later in next..steps.size { steps[later] == other }
+        }
+      }
+
       junction = network.junctions[step]
       if not candidates.revise(junction) { return junction }
     }
@@ -131,9 +186,21 @@ type Guide {
 }
 
 fn Guide.new(network: Network) -> Guide {
+  claim lists_junctions(result.touching, network)
+
   var touching = List.filled(network.segments, List<Size>())
   for step, junction in network.junctions {
-    for segment in junction.segments() { touching[segment].push_unique(step) }
+    invariant every done in 0..step { is_listed(touching, done, network.junctions[done]) }
+
+    segments = junction.segments()
+    for at, segment in segments {
+      invariant every done in 0..step { is_listed(touching, done, network.junctions[done]) }
+      invariant every done in 0..at {
+        segments[done] < touching.size and touching[segments[done]].has(step)
+      }
+
+      touching[segment].push_unique(step)
+    }
   }
 
   Guide {
@@ -156,11 +223,19 @@ fn Guide.blame(edit self, junction: Junction) {
 // Picks the segment with the most trouble for each color that it has left. Returns none if every
 // segment is down to one color.
 fn Guide.next_guess(edit self, network: Network, sets: [ColorSet]) -> (Size, Color)? {
-  var best: Size? = none, best_score = -1.0
+  claim if result is none {
+    every set in sets { set.count() <= 1 }
+  }
+
+  var best: Size? = none, best_score = 0.0
   for segment, set in sets {
+    invariant if best is none {
+      every done in 0..segment { sets[done].count() <= 1 }
+    }
+
     if set.count() <= 1 {
       @last_colors[segment] = set.first()
-    } else if @trouble[segment] > best_score * F64(set.count()) {
+    } else if best is none or @trouble[segment] > best_score * F64(set.count()) {
       (best, best_score) = (segment, @trouble[segment] / F64(set.count()))
     }
   }
