@@ -66,9 +66,17 @@ pub spec fn Network.is_colored_by(self, coloring: [Color]) -> Bool {
   coloring.size == @segments and every junction in @junctions { junction.fits(coloring) }
 }
 
+// A segment stays at one position, which its number tells.
+pub spec fn position_of(motif: Motif, segment: Int) -> Int {
+  if segment < motif.strings { return segment }
+  cell_at(motif, (segment - motif.strings) / 2).left + (segment - motif.strings) % 2
+}
+
 // The segment at a position, once this many knots have been tied.
 pub spec fn segment_at(motif: Motif, steps: Int, position: Int) -> Int {
   claim if steps >= 0 and 0 <= position < motif.strings { 0 <= result < motif.strings + 2 * steps }
+
+  claim if 0 <= position < motif.strings { position_of(motif, result) == position }
 
   if steps <= 0 { return position }
   side = position - cell_at(motif, steps - 1).left
@@ -87,7 +95,7 @@ pub spec fn Junction.is_step_of(self, motif: Motif, step: Int, colors: ColorSet)
     and @out_right == segment_at(motif, step + 1, cell.left + 1)
     and not @must_swap
     and if cell.color is some(wanted) {
-      @wanted.has(wanted) and colors.has(wanted)
+      @wanted == ColorSet.only(wanted) and colors.has(wanted)
     } else {
       @wanted == colors
     }
@@ -103,7 +111,11 @@ pub spec fn Network.is_band_of(self, motif: Motif) -> Bool {
 // A band of this many copies of the motif, whose colors may end in any order. A chart can be
 // repeated for as long as you like, so if this has no coloring, there's no chart of any length.
 pub fn Network.loose(motif: Motif, copies: Size) -> Network {
-  claim result.is_band_of(motif)
+  claim result.is_band_of(motif) and result.junctions.size == copies * motif.cells.size
+  claim result.ends.size == motif.strings
+  claim every position, end in result.ends {
+    end == segment_at(motif, result.junctions.size, position)
+  }
 
   colors = string_colors(motif)
   var ends = List.filled_by(motif.strings, position => Size(position))
@@ -128,12 +140,61 @@ pub fn Network.loose(motif: Motif, copies: Size) -> Network {
   Network { segments: motif.strings + 2 * junctions.size, junctions, ends, colors }
 }
 
+// As `segment_at`, in a loop of this many knots, where a position's last segment is its first.
+pub spec fn looped_segment_at(motif: Motif, length: Int, steps: Int, position: Int) -> Int {
+  segment = segment_at(motif, steps, position)
+  if segment == segment_at(motif, length, position) { position } else { segment }
+}
+
+pub spec fn Junction.is_looped_step_of(self, motif: Motif, length: Int, step: Int) -> Bool {
+  cell = cell_at(motif, step)
+  @in_left == looped_segment_at(motif, length, step, cell.left)
+    and @in_right == looped_segment_at(motif, length, step, cell.left + 1)
+    and @out_left == looped_segment_at(motif, length, step + 1, cell.left)
+    and @out_right == looped_segment_at(motif, length, step + 1, cell.left + 1)
+    and not @must_swap
+    and if cell.color is some(wanted) { @wanted == ColorSet.only(wanted) } else { true }
+}
+
+// The network asks that whole copies of the motif be tied, and bring the colors back.
+pub spec fn Network.is_loop_of(self, motif: Motif) -> Bool {
+  @segments >= motif.strings
+    and @junctions.size > 0
+    and @junctions.size % motif.cells.size == 0
+    and every step, junction in @junctions {
+      junction.is_looped_step_of(motif, @junctions.size, step)
+    }
+}
+
+// A segment that enters a knot is never the last at its position.
+proof fn knot_cuts_its_strings(motif: Motif, length: Int, step: Int, position: Int) {
+  require 0 <= step < length, 0 <= position - cell_at(motif, step).left <= 1
+  claim segment_at(motif, length, position) >= motif.strings + 2 * step
+
+  if length > step + 1 { knot_cuts_its_strings(motif, length - 1, step, position) }
+}
+
 // The same band with its bottom joined to its top, so that each coloring is a chart. The last
 // segments keep their numbers, but no longer meet any knot.
 pub fn Network.looped(motif: Motif, copies: Size) -> Network {
+  claim if copies > 0 { result.is_loop_of(motif) }
+
   var network = Network.loose(motif, copies)
+  spec band = network
   joined = Map.of(List.filled_by(motif.strings, top => Size(top)), top => (network.ends[top], top))
-  for edit junction in network.junctions {
+  prove every top in 0..motif.strings { joined.get(band.ends[top]) == top }
+  prove every end, top in joined { top < motif.strings and band.ends[top] == end }
+  for step, edit junction in network.junctions {
+    invariant every done in 0..step {
+      network.junctions[done].is_looped_step_of(motif, band.junctions.size, done)
+    }
+
+    invariant every later in step..band.junctions.size {
+      network.junctions[later] == band.junctions[later]
+    }
+
+    proof knot_cuts_its_strings(motif, band.junctions.size, step, cell_at(motif, step).left)
+    proof knot_cuts_its_strings(motif, band.junctions.size, step, cell_at(motif, step).left + 1)
     if joined.get(junction.out_left) is some(top) { junction.out_left = top }
     if joined.get(junction.out_right) is some(top) { junction.out_right = top }
   }
@@ -154,10 +215,31 @@ fn string_colors(motif: Motif) -> ColorSet {
   if used.is_empty() { ColorSet.only(0) } else { ColorSet.of(used) }
 }
 
+// The knot lets the colors out as the coloring has them, and shows one that's wanted.
+pub spec fn Junction.is_tied_with(self, knot: Knot, coloring: [Color]) -> Bool {
+  (left, right) = (color_of(coloring, @in_left), color_of(coloring, @in_right))
+  color_of(coloring, @out_left) == (if knot.swaps { right } else { left })
+    and color_of(coloring, @out_right) == (if knot.swaps { left } else { right })
+    and @wanted.has(if knot.shows_left { left } else { right })
+}
+
+pub spec fn Network.is_tied_with(self, plan: Plan, coloring: [Color]) -> Bool {
+  (every position, color in plan.start { color == color_of(coloring, position) })
+    and plan.knots.size == @junctions.size
+    and every step, junction in @junctions { junction.is_tied_with(plan.knots[step], coloring) }
+}
+
 // Reads the starting order and the knots off a coloring of the motif's network.
 pub fn Network.plan(self, motif: Motif, coloring: [Color]) -> Plan {
+  claim result.start.size == motif.strings
+  claim if @is_colored_by(coloring) { @is_tied_with(result, coloring) }
+
   var knots = List<Knot>()
   for step, junction in @junctions {
+    invariant every done in 0..step {
+      if @is_colored_by(coloring) { @junctions[done].is_tied_with(knots[done], coloring) }
+    }
+
     is_on_left = 2 * (motif.cells[step % motif.cells.size].left + 1) <= motif.strings
     knots.push(junction.knot(coloring, is_on_left))
   }
