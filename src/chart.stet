@@ -32,6 +32,7 @@ pub type Chart { pub readonly motif: Motif, pub readonly plan: Plan, pub readonl
 
 // Ties the plan. Returns none if it doesn't show the motif, or can't be repeated.
 pub fn Chart.of(motif: Motif, plan: Plan) -> Chart? {
+  claim never panics
   claim (result is not none) == (follows(motif, plan) and repeats(motif, plan))
   claim if result is some(chart) { chart.motif == motif and chart.plan == plan }
 
@@ -44,6 +45,7 @@ pub fn Chart.of(motif: Motif, plan: Plan) -> Chart? {
     invariant every done in 0..step { is_as_drawn(motif, plan, done) }
 
     cell = motif.cells[step % motif.cells.size]
+    proof row_is_in_range(motif, step)
     tie = Tie {
       row: step / motif.cells.size * motif.rows + cell.row,
       left: cell.left,
@@ -64,7 +66,12 @@ pub fn Chart.of(motif: Motif, plan: Plan) -> Chart? {
 // How many times the chart goes through the motif.
 pub fn Chart.copies(self) -> Int { @ties.size / @motif.cells.size }
 
-pub fn Chart.rows(self) -> Int { @copies() * @motif.rows }
+pub fn Chart.rows(self) -> Int {
+  claim never panics
+
+  proof row_is_in_range(@motif, @ties.size)
+  @copies() * @motif.rows
+}
 
 // The steps and the pictures put each knot at its row and its position. So no two knots may land on
 // one spot or share a string in a row, and there may be no hole, even between copies of the motif.

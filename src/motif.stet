@@ -13,7 +13,7 @@ pub type Motif {
   pub readonly rows: Size,
   pub readonly cells: List<Cell>,
 }
-  claim @cells.size > 0
+  claim 0 < @rows <= @cells.size
 
   // Each knot joins two neighboring strings that the band has.
   claim every cell in @cells { cell.left + 1 < @strings }
@@ -34,11 +34,13 @@ pub fn Motif.new(strings: Size, starts_indented: Bool, rows: [List<Color?>]) -> 
   spec top = first_string(0, starts_indented)
   for row, row_colors in rows {
     invariant is_laid_up_to(Place { row, left: 0 }, cells, strings, rows, top)
+    invariant cells.size >= row
 
     first = first_string(row, starts_indented)
     if row_colors.size != knots_in_row(strings, first) { panic("a row doesn't fit the strings") }
     for at, color in row_colors {
       invariant is_laid_up_to(Place { row, left: first + 2 * at }, cells, strings, rows, top)
+      invariant cells.size >= row + at
 
       cells.push(Cell { row, left: first + 2 * at, color })
     }

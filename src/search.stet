@@ -5,11 +5,12 @@
 // tied at all, and a no to that one rules out every chart. There are only so many string orders,
 // so a band that can go on for long enough has to repeat one. Given time, one side always wins.
 import ./chart { Chart }
+import ./closing { colored_loop_is_a_chart }
 import ./color { Color }
 import ./deadline { Deadline }
 import ./motif { Motif }
 import ./network { Network }
-import ./plan { Plan }
+import ./plan { Plan, follows, repeats }
 import ./simplify
 import ./solver { Solver }
 import ./soundness { has_no_chart, uncolorable_band_has_no_chart }
@@ -44,6 +45,7 @@ pub fn find_chart(motif: Motif, deadline: Deadline) -> Outcome {
 
   var loops = List<Question>(), bands = List<Question>(), copies: Size = 0
   while not deadline.has_passed() {
+    invariant every question in loops { question.solver.network.is_loop_of(motif) }
     invariant every question in bands { question.solver.network.is_band_of(motif) }
 
     copies += 1
@@ -52,7 +54,9 @@ pub fn find_chart(motif: Motif, deadline: Deadline) -> Outcome {
       if question.ask(deadline) is :colored(coloring) {
         network = question.solver.network
         simplest = simplify.prefer_plain_knots(network, coloring, deadline)
-        return :found(shortest_chart(motif, network.plan(motif, simplest)))
+        plan = network.plan(motif, simplest)
+        proof colored_loop_is_a_chart(network, motif, simplest, plan)
+        return :found(shortest_chart(motif, plan))
       }
     }
 
@@ -82,6 +86,7 @@ type Question {
 
 fn Question.ask(edit self, deadline: Deadline) -> solver.Answer {
   claim @solver.network == old @solver.network
+  claim if result is :colored(coloring) { @solver.network.is_colored_by(coloring) }
   claim if result is :uncolorable {
     every coloring: [Color] { not @solver.network.accepts(coloring) }
   }
@@ -94,12 +99,14 @@ fn Question.ask(edit self, deadline: Deadline) -> solver.Answer {
 
 // Ends the chart at the first copy after which the colors are back in their starting order.
 fn shortest_chart(motif: Motif, plan: Plan) -> Chart {
+  proved require follows(motif, plan) and repeats(motif, plan)
+  claim never panics
   claim result.motif == motif
 
-  for steps in motif.cells.size..=plan.knots.size by motif.cells.size {
+  for steps in motif.cells.size..plan.knots.size by motif.cells.size {
     shorter = Plan { start: copy plan.start, knots: copy plan.knots[..steps] }
     if Chart.of(motif, shorter) is some(chart) { return chart }
   }
 
-  panic("a coloring of a looped network is a chart")
+  Chart.of(motif, plan) else panic("the whole plan is proved to be a chart")
 }

@@ -65,3 +65,9 @@ proof fn copies_are_staggered(motif: Motif, copies: Int, places: [Place]) {
     pair_has_a_step(motif, copies, place)
   }
 }
+
+// Each row has a knot, so counting the rows can't overflow.
+proof fn row_is_in_range(motif: Motif, step: Int) {
+  require step >= 0
+  claim 0 <= step / motif.cells.size * motif.rows <= step
+}
