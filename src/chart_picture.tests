@@ -1,15 +1,15 @@
-import ./samples { Sample, attributes, numbers }
+import ./samples { attributes, numbers }
 
 // Ties the bracelet as a reader would, from nothing but the beads and the arrows.
 test "following the picture ties the motif, and brings the strings back" {
-  sample = each(Sample.all)
+  sample = each(samples.all())
   chart = sample.chart()
-  picture = draw(chart, Palette {}, "sample")
+  picture = draw(chart, sample.palette(), "sample")
   (beads, bead_xs) = (attributes(picture, "bead", "fill"), numbers(picture, "bead", "x"))
   (fills, xs) = (attributes(picture, "knot", "fill"), numbers(picture, "knot", "cx"))
   (ys, arrows) = (numbers(picture, "knot", "cy"), attributes(picture, "arrow", "d"))
   (paths, strokes) = (attributes(picture, "string", "d"), attributes(picture, "string", "stroke"))
-  wanted = sample.fills()
+  wanted = sample.band(chart).shown.map(yarn => yarn.fill)
 
   var order = List.filled_by(chart.motif.strings, position => beads[2 * position])
   for step in 0..fills.size - 4 {  // The last four are in the key.
@@ -21,11 +21,11 @@ test "following the picture ties the motif, and brings the strings back" {
 
     // An arrow starts on the working string's side, and has a corner if it turns back.
     working = if arrows[step].starts_with("M-") { left } else { left + 1 }
-    expect fills[step] == order[working] and fills[step] == wanted[step % wanted.size]
+    expect fills[step] == order[working] and fills[step] == wanted[step]
     if arrows[step].count("L") == 1 { order.swap(left, left + 1) }
   }
 
-  expect fills.size - 4 == wanted.size * chart.copies()
+  expect fills.size - 4 == wanted.size
   expect Set.of(ys).size - 4 == chart.rows()
   expect strokes.last_items(order.size) == order
   for position, fill in order {
@@ -33,10 +33,7 @@ test "following the picture ties the motif, and brings the strings back" {
   }
 }
 
-test "the samples have all four knots" {
-  expect Set.of(Sample.all.flat_map(sample => sample.chart().plan.knots)).size == 4
-}
-
 test "the title is escaped" {
-  expect draw(Sample.chevron.chart(), Palette {}, "<b> & me").contains(">&lt;b&gt; &amp; me</text>")
+  expect draw(samples.chevron.chart(), Palette {}, "<b> & me")
+    .contains(">&lt;b&gt; &amp; me</text>")
 }

@@ -1,11 +1,12 @@
-import ./samples { Sample, attributes }
+import ./samples { attributes }
 
 test "the band is the motif over and over, with no gap at the seams" {
-  sample = each(Sample.all)
+  sample = each(samples.all())
   chart = sample.chart()
-  picture = draw(chart, Palette {}, "sample")
-  (fills, wanted) = (attributes(picture, "knot", "fill"), sample.fills())
-  expect repeats(chart) >= 3 and fills.size == repeats(chart) * chart.copies() * wanted.size
+  picture = draw(chart, sample.palette(), "sample")
+  fills = attributes(picture, "knot", "fill")
+  wanted = sample.band(chart).shown.map(yarn => yarn.fill)
+  expect repeats(chart) >= 3 and fills.size == repeats(chart) * wanted.size
 
   places = attributes(picture, "place", "transform").map(place => {
     [x, y, _] =
