@@ -152,12 +152,29 @@ test "the samples have every kind of knot, row and count" {
 
 // One attribute of each element of a class. The pictures have an element on each line.
 pub fn attributes(picture: Str, class: Str, name: Str) -> List<Text> {
-  picture.lines().filter(line => line.contains("class=\"{class}\"")).map(line => {
-    (_, some(rest)) = line.cut_text(" {name}=\"") else panic("no such attribute")
-    Text(rest.cut('"').0)
-  })
+  picture.lines()
+    .filter(line => line.contains("class=\"{class}\""))
+    .map(line => attribute(line, name))
+}
+
+fn attribute(element: Str, name: Str) -> Text {
+  (_, some(rest)) = element.cut_text(" {name}=\"") else panic("no such attribute")
+  rest.cut('"').0
 }
 
 pub fn numbers(picture: Str, class: Str, name: Str) -> List<Int> {
   attributes(picture, class, name).map(text => text.to_int() else panic("not a number"))
+}
+
+// The whole numbers in a path or a transform.
+pub fn integers(text: Str) -> List<Int> {
+  text.split_in(separators).filter_map(part => part.to_int())
+}
+
+const separators = ascii_set_where(byte => byte is not '0'..='9' | '-')
+
+// The picture's width and height.
+pub fn size(picture: Str) -> (Int, Int) {
+  [_, _, width, height] = integers(attribute(picture, "viewBox")) else panic("no view box")
+  (width, height)
 }
