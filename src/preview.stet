@@ -1,7 +1,7 @@
 // Draws the finished bracelet: the chart tied several times, with the strings gathered at each end.
 import markup
 import ./chart { Chart }
-import ./color { Palette }
+import ./color { Color, Palette }
 import ./svg
 
 const pitch = 12  // Between neighboring strings, and between rows.
@@ -28,25 +28,44 @@ pub fn draw(chart: Chart, palette: Palette, title: Str) -> Text {
 
     """)
 
-  var knots = List<Html>()
+  for position in [0, chart.motif.strings - 1] {
+    parts.append(edge(chart, palette, position, left + position * pitch, top))
+  }
+
   for repeat in 0..repeats(chart) {
     for tie in chart.ties {
       y = top + (repeat * chart.rows() + tie.row) * pitch
       fill = svg.hex(palette.dye(tie.shown()).rgb)
-      knots.push(knot(left + tie.left * pitch + pitch / 2, y, tie.knot.shows_left, fill))
-
-      // An outer string skips every other row, and can be seen on its way down to this knot.
-      for (position, entering) in [(tie.left, tie.left_color), (tie.left + 1, tie.right_color)] {
-        if position == 0 or position == chart.motif.strings - 1 {
-          path = "M{left + position * pitch} {max(y - 2 * pitch, top)}V{y}"
-          parts.push(strand(path, svg.hex(palette.dye(entering).rgb)))
-        }
-      }
+      parts.push(knot(left + tie.left * pitch + pitch / 2, y, tie.knot.shows_left, fill))
     }
   }
 
   (width, height) = (band_width + 2 * margin, band_height + 2 * top)
-  svg.document("{title}: preview", width, height, "#dfe6e9", parts + knots)
+  svg.document("{title}: preview", width, height, "#dfe6e9", parts)
+}
+
+// An outer string skips every other row, and can be seen on its way down to each of its knots. If
+// it skips the last row, it goes on down to meet its loose end.
+fn edge(chart: Chart, palette: Palette, position: Int, x: Int, top: Int) -> List<Html> {
+  var stops = List<(Int, Color)>()
+  for repeat in 0..repeats(chart) {
+    for tie in chart.ties {
+      row = repeat * chart.rows() + tie.row
+      if position == tie.left { stops.push((row, tie.left_color)) }
+      if position == tie.left + 1 { stops.push((row, tie.right_color)) }
+    }
+  }
+
+  stops.push((repeats(chart) * chart.rows() - 1, chart.plan.start[position]))
+  var parts = List<Html>(), from = 0
+  for (to, dyed) in stops {
+    if to == from { continue }
+    path = "M{x} {top + from * pitch}V{top + to * pitch}"
+    parts.push(strand("edge", path, svg.hex(palette.dye(dyed).rgb)))
+    from = to
+  }
+
+  parts
 }
 
 // A knot is two wraps side by side, which lean the way that the working string goes.
@@ -73,20 +92,20 @@ fn gathered_end(fills: [Text], left: Int, band_y: Int, knot_y: Int) -> List<Html
     tip_y = knot_y + outward * (fringe - position * 7 % 4 * 4)  // The ends are cut unevenly.
     path = "M{x} {band_y}C{x} {bend_y} {bound_x} {bend_y} {bound_x} {knot_y}"
       + "Q{bound_x} {(knot_y + tip_y) / 2} {middle + (x - middle) / 2} {tip_y}"
-    parts.push(strand(path, fill))
+    parts.push(strand("loose-end", path, fill))
   }
 
   for wrap in -2..=2 {
-    parts.push(strand("M{middle - 10} {knot_y + 5 * wrap - 1}l20 3", fills[0]))
+    parts.push(strand("binding", "M{middle - 10} {knot_y + 5 * wrap - 1}l20 3", fills[0]))
   }
 
   parts
 }
 
-fn strand(path: Str, fill: Str) -> Html {
+fn strand(class: Str, path: Str, fill: Str) -> Html {
   """
     <path d="{path}" fill="none" stroke="#000" stroke-opacity=".35" stroke-width="6.5"/>
-    <path d="{path}" fill="none" stroke="{fill}" stroke-width="5"/>
+    <path class="{class}" d="{path}" fill="none" stroke="{fill}" stroke-width="5"/>
 
     """
 }
