@@ -7,6 +7,7 @@ import ./search { Untieable }
 // Each cell of `part` is as it is in `whole`, or else is free.
 spec fn is_part_of(part: Motif, whole: Motif) -> Bool {
   part.strings == whole.strings
+    and part.rows == whole.rows
     and part.cells.size == whole.cells.size
     and every at, cell in part.cells {
       cell == whole.cells[at] or cell == Cell { ..whole.cells[at], color: none }

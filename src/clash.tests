@@ -1,5 +1,9 @@
+import random
+import ./brute_force { Drawing }
+import ./color
 import ./motif { Motif }
 import ./motif_file
+import ./ticking { TickingClock }
 
 fn clash_in(drawn: Motif, limit: Duration) -> Motif {
   :impossible(untieable) = search.find_chart(drawn, Deadline.after(1s)) else panic("it has a chart")
@@ -22,4 +26,109 @@ test "a clash is a part of the motif that's impossible, and needs each of its kn
 test "with no time left, the clash is the whole motif" {
   drawn = motif_file.parse(crowded).motif
   expect clash_in(drawn, 0s).cells == drawn.cells
+}
+
+// Small motifs that have no chart.
+fn impossible_drawings(count: Int) -> List<Drawing> {
+  var rng = random.new(2), drawings = List<Drawing>()
+  while drawings.size < count {
+    drawing = Drawing.at_random(edit rng, 12)
+    if not drawing.can_go_on_forever() { drawings.push(drawing) }
+  }
+
+  drawings
+}
+
+fn verdict_on(drawing: Drawing) -> Untieable {
+  :impossible(untieable) =
+    search.find_chart(drawing.motif(), Deadline.after(1s)) else panic("it has a chart")
+  untieable
+}
+
+// Reads a clash from its text alone. It has to lie over the drawing, and be impossible by itself.
+fn read_clash(text: Str, drawing: Drawing) -> Drawing {
+  lines = text.lines()[3..]
+  expect lines.size == drawing.rows.size
+  var clash = Drawing { ..drawing, rows: [] }
+  for row, line in lines {
+    (label, some(knots)) = line.cut_text(":  ") else panic("a row has a label")
+    expect label.words().list() == ["Row", "{row + 1}"] and label.size == lines[0].find(':')
+    letters = knots.words().list()
+    expect knots == " ".repeat(drawing.first_string(row)) + letters.join(" ")
+    expect letters.size == drawing.rows[row].size
+    for at, letter in letters {
+      expect letter == "."
+        or (drawing.rows[row][at] is some(drawn) and letter == "{color.letter(drawn)}")
+    }
+
+    clash.rows.push(letters.map(letter => color.from_letter(letter.char_list()[0])))
+  }
+
+  expect not clash.can_go_on_forever()
+  clash
+}
+
+fn colored_knots(drawing: Drawing) -> List<(Int, Int)> {
+  var places = List<(Int, Int)>()
+  for row, knots in drawing.rows {
+    for at, knot in knots {
+      if knot is not none { places.push((row, at)) }
+    }
+  }
+
+  places
+}
+
+// These clashes need every knot, as most do. The next test has two that don't.
+test "a printed clash lies over the motif, is impossible, and needs each of its knots" {
+  var freed = 0, long = 0
+  for drawing in impossible_drawings(60) {
+    untieable = verdict_on(drawing)
+    clash = read_clash(explain(narrow(untieable, Deadline.after(1s))), drawing)
+    for (row, at) in colored_knots(clash) {
+      var freer = copy clash
+      freer.rows[row][at] = none
+      expect freer.can_go_on_forever()
+    }
+
+    if clash != drawing { freed += 1 }
+    if clash.rows.size >= 10 { long += 1 }
+  }
+
+  expect freed > 40 and long > 10
+}
+
+// Narrowing makes a short search of one length. With one more dot, the first clash is still
+// impossible but only over more copies, and the second takes a longer search to show it.
+test "a clash that keeps a needless knot is still a clash" {
+  (strings, is_indented, letters) =
+    each((4, false, "CC A BC D BA B AC A"), (5, true, "BB CC AA AA BA AB CD .D CA AA CD AD"))
+
+  rows = letters.words().map(row => row.char_list().map(color.from_letter))
+  drawing = Drawing { strings, colors: 4, is_indented, rows }
+  clash = read_clash(explain(narrow(verdict_on(drawing), Deadline.after(1s))), drawing)
+  expect colored_knots(clash).size < colored_knots(drawing).size
+}
+
+test "wherever the time runs out, narrowing stops and what's printed is still a clash" {
+  drawing = each(impossible_drawings(6))
+  untieable = verdict_on(drawing)
+  narrowest = explain(narrow(untieable, Deadline.after(1s)))
+  var texts: List<Text> = [explain(untieable)], limit = 0ms
+  while texts.last() != narrowest {
+    with Clock = TickingClock { time: Clock.monotonic() } {
+      began = Clock.monotonic()
+      texts.push_unique(explain(narrow(untieable, Deadline.after(limit))))
+
+      // Each level of the halving may look at the clock once more.
+      expect Clock.monotonic() - began <= limit + 12ms
+    }
+
+    limit += 1ms + limit / 8  // Trying each millisecond would take minutes.
+  }
+
+  // More time only ever frees more knots.
+  var wider = copy drawing
+  for text in texts { wider = read_clash(text, wider) }
+  expect texts.size > 2
 }

@@ -1,0 +1,60 @@
+// Decides small motifs by trying every order of the strings. It shares nothing with the search.
+import random
+import ./color { Color }
+import ./motif { Motif }
+
+// The rows use colors from 0 up to `colors`.
+pub data Drawing { strings: Size, colors: Int, is_indented: Bool, rows: List<List<Color?>> }
+
+pub fn Drawing.at_random(edit rng: random.Rng, most_rows: Int) -> Drawing {
+  (strings, colors, is_indented) = (Size(3 + rng.below(4)), 2 + rng.below(3), rng.chance(0.5))
+  rows = List.filled_by(Size(2 + 2 * rng.below(most_rows / 2)), row => {
+    knots = (strings - (row + if is_indented { 1 } else { 0 }) % 2) / 2
+    List<Color?>.filled_by(knots, _ => if rng.chance(0.1) {
+      none
+    } else {
+      Color(rng.below(colors))
+    })
+  })
+
+  Drawing { strings, colors, is_indented, rows }
+}
+
+pub fn Drawing.motif(self) -> Motif { Motif(@strings, @is_indented, @rows) }
+
+pub fn Drawing.first_string(self, row: Int) -> Int {
+  (row + if @is_indented { 1 } else { 0 }) % 2
+}
+
+// Returns each order that the strings can be in after a row, whose first knot is at `first`.
+fn orders_after(before: Set<List<Int>>, first: Int, row: [Color?]) -> Set<List<Int>> {
+  var orders = copy before
+  for at, wanted in row {
+    left = first + 2 * at
+    var next = Set<List<Int>>()
+    for order in orders {
+      if wanted is some(shown) and order[left] != shown and order[left + 1] != shown { continue }
+      var swapped = copy order
+      swapped.swap(left, left + 1)
+      next.extend([order, swapped])
+    }
+
+    orders = next
+  }
+
+  orders
+}
+
+// Starts from every order, and ties copy after copy until the set of orders stops shrinking.
+pub fn Drawing.can_go_on_forever(self) -> Bool {
+  var orders = Set<List<Int>>()
+  for number in 0..@colors.pow(@strings) {
+    orders.add(List.filled_by(@strings, at => number / @colors.pow(at) % @colors))
+  }
+
+  loop {
+    count = orders.size
+    for at, row in @rows { orders = orders_after(orders, @first_string(at), row) }
+    if orders.size == count { return count > 0 }
+  }
+}
