@@ -50,9 +50,13 @@ fn set_dye(edit palette: Palette, name: Str, dye: Str) {
 }
 
 fn parse_row(line: Int, content: Str) -> Row {
-  var colors = List<Color?>()
+  var colors = List<Color?>(), indent: Size = 0
   for character in content.chars {
-    if character.is_space() { continue }
+    if character.is_space() {
+      if colors.is_empty() { indent += 1 }
+      continue
+    }
+
     wanted = color.from_letter(character)
     if wanted is none and character != '.' {
       fail Mistake { line, problem: :not_a_knot(character) }
@@ -61,7 +65,7 @@ fn parse_row(line: Int, content: Str) -> Row {
     colors.push(wanted)
   }
 
-  Row { line, indent: content.size - content.trim_start().size, colors }
+  Row { line, indent, colors }
 }
 
 // The first two rows settle how many strings there are, and which rows are indented.

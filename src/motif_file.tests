@@ -1,3 +1,6 @@
+import ./motif { Cell }
+import ./samples
+
 fn places(text: Str) -> List<(Int, Int)> {
   parse(text).motif.cells.map(cell => (Int(cell.row), Int(cell.left)))
 }
@@ -17,6 +20,32 @@ test "equal rows make an odd number, and the indentation says which is shifted" 
   expect parse("RB\nBR").motif.strings == 5
   expect places(each("RB\nBR", "R B\n B R", "  R B\n   B R")) == [(0, 0), (0, 2), (1, 1), (1, 3)]
   expect places(" R B\nB R") == [(0, 1), (0, 3), (1, 0), (1, 2)]
+}
+
+// Text that's pasted from a web page or a word processor often has such spaces.
+test "a row can be indented with any kind of space" {
+  space = each("\t", "\u{a0}", "\u{2003}", "\u{3000}")
+  expect places("{space}R B\nB R") == places(" R B\nB R")
+  expect places("{space}R B\n  B R") == places("R B\n B R")
+  expect places("  R B\n{space}B R") == places(" R B\nB R")
+}
+
+test "each letter is read as the knot at its own row and place" {
+  sample = each(samples.all())
+  var drawn = List<Cell>()
+  for row, letters in sample.rows {
+    for at, letter in letters.char_list() {
+      left = sample.first_string(row) + 2 * at
+      drawn.push(Cell {
+        row,
+        left,
+        color: if letter == '.' { none } else { Color(Int(letter) - 'A') },
+      })
+    }
+  }
+
+  parsed = parse(sample.file()).motif
+  expect parsed.strings == sample.strings and parsed.cells == drawn
 }
 
 test "comments, blank lines, case, CR LF and a byte-order mark don't matter" {
@@ -43,6 +72,8 @@ table Piece | text: Str {
   blue      | "b"
   dot       | "."
   space     | " "
+  no_break  | "\u{a0}"
+  no_width  | "\u{200b}"
   new_line  | "\n"
   equals    | "="
   dye       | "teal"

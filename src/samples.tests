@@ -51,7 +51,7 @@ fn tied_at_random(edit rng: random.Rng, strings: Int, is_indented: Bool, rows: I
   sample
 }
 
-fn Sample.first_string(self, row: Int) -> Int {
+pub fn Sample.first_string(self, row: Int) -> Int {
   (row + if @is_indented { 1 } else { 0 }) % 2
 }
 
