@@ -1,5 +1,7 @@
 // These tests run the real main on a simulated machine.
 import server/scenarios { CommandResult, read_file, run_command }
+import ./samples
+import ./ticking { TickingClock }
 
 fn with_motif(text: Str, scene: fn()) {
   scenarios.run(main, autostart: false, files: [("motif.txt", text)], scene)
@@ -51,6 +53,18 @@ test "pictures are named after the motif, and go in the folder that's asked for"
   })
 }
 
+// The tests of those three modules tie the bracelet from what each of them makes of this chart.
+test "the steps and both pictures are of one chart, and replace earlier pictures" with scenarios {
+  sample = each(samples.all().last_items(4))
+  (found, palette) = (sample.chart(), sample.palette())
+  with_motif(sample.file(), () => {
+    for kind in ["chart", "preview"] { scenarios.write_file("motif-{kind}.svg", "earlier") }
+    expect run_command("motif.txt").stdout.starts_with(instructions.write(found, palette))
+    expect read_file("motif-chart.svg") == chart_picture.draw(found, palette, "motif")
+    expect read_file("motif-preview.svg") == preview.draw(found, palette, "motif")
+  })
+}
+
 expect motif_name(each("heart", "heart.txt", "../a.b/heart", "/a/heart.txt")) == "heart"
 expect motif_name(".heart") == ".heart"
 
@@ -85,6 +99,47 @@ test "an impossible motif exits with 1" with scenarios {
 
     expect run_command("motif.txt") == CommandResult { exit_code: 1, stdout }
     expect read_file("motif-chart.svg") is none
+  })
+}
+
+test "a clash has dots for the knots that don't matter, and pictures are left alone"
+    with scenarios {
+  with_motif("R\n R\nG\n G\nB\n .\nY\n Y\nR\n R", () => {
+    scenarios.write_file("motif-chart.svg", "earlier")
+    result = run_command("motif.txt")
+    expect result.exit_code == 1 and read_file("motif-chart.svg") == "earlier"
+    expect result.stdout.lines()[3..] == [
+      "Row  1:  .",
+      "Row  2:   .",
+      "Row  3:  .",
+      "Row  4:   G",
+      "Row  5:  B",
+      "Row  6:   .",
+      "Row  7:  .",
+      "Row  8:   Y",
+      "Row  9:  .",
+      "Row 10:   R",
+    ]
+  })
+}
+
+fn main_with_ticking_clock() -> u8 {
+  with Clock = TickingClock { time: Clock.monotonic() } { main() }
+}
+
+test "a verdict stands if the time runs out while it's being tidied" with scenarios {
+  (text, verdict) = each((chevron, 0), ("R\n R\nG\n G\nB\n B\nY\n Y", 1))
+  scenarios.run(main_with_ticking_clock, autostart: false, files: [("motif.txt", text)], () => {
+    var limit = 0ms, first = run_command("motif.txt --time 0s")
+    while first.exit_code == 3 {
+      expect first.stdout.starts_with("Out of time") and read_file("motif-chart.svg") is none
+      limit += 1ms + limit / 4
+      first = run_command("motif.txt --time {limit}")
+    }
+
+    tidied = run_command("motif.txt --time 1h")
+    expect first.exit_code == verdict and tidied.exit_code == verdict
+    expect first.stdout != tidied.stdout
   })
 }
 
