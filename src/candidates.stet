@@ -210,6 +210,7 @@ pub fn Candidates.backtrack(edit self) -> Bool {
       if can_go_back(junction, old @sets, old @trail) { can_go_back(junction, @sets, @trail) }
     }
 
+    // Undoing a forced change loses no coloring that's postponed.
     invariant every coloring: [Color] {
       if is_postponed(old @sets, old @trail, coloring) { is_postponed(@sets, @trail, coloring) }
     }

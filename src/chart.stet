@@ -45,7 +45,6 @@ pub fn Chart.of(motif: Motif, plan: Plan) -> Chart? {
     invariant every done in 0..step { is_as_drawn(motif, plan, done) }
 
     cell = motif.cells[step % motif.cells.size]
-    proof row_is_in_range(motif, step)
     tie = Tie {
       row: step / motif.cells.size * motif.rows + cell.row,
       left: cell.left,
@@ -69,7 +68,6 @@ pub fn Chart.copies(self) -> Int { @ties.size / @motif.cells.size }
 pub fn Chart.rows(self) -> Int {
   claim never panics
 
-  proof row_is_in_range(@motif, @ties.size)
   @copies() * @motif.rows
 }
 

@@ -52,7 +52,6 @@ proof fn string_has_its_segments_color(
 
   if steps > 0 {
     left = cell_at(motif, steps - 1).left
-    prove network.junctions[steps - 1].is_looped_step_of(motif, plan.knots.size, steps - 1)
     string_has_its_segments_color(network, motif, coloring, plan, steps - 1, position)
     string_has_its_segments_color(network, motif, coloring, plan, steps - 1, left)
     string_has_its_segments_color(network, motif, coloring, plan, steps - 1, left + 1)

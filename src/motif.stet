@@ -33,21 +33,16 @@ pub fn Motif.new(strings: Size, starts_indented: Bool, rows: [List<Color?>]) -> 
   var cells = List<Cell>()
   spec top = first_string(0, starts_indented)
   for row, row_colors in rows {
-    invariant is_laid_up_to(Place { row, left: 0 }, cells, strings, rows, top)
-    invariant cells.size >= row
-
     first = first_string(row, starts_indented)
     if row_colors.size != knots_in_row(strings, first) { panic("a row doesn't fit the strings") }
     for at, color in row_colors {
       invariant is_laid_up_to(Place { row, left: first + 2 * at }, cells, strings, rows, top)
-      invariant cells.size >= row + at
 
       cells.push(Cell { row, left: first + 2 * at, color })
     }
   }
 
   prove Place { row: 0, left: top }.is_pair(strings, rows.size, top)
-  prove cells[0].left == top
   Motif { strings, rows: rows.size, cells }
 }
 

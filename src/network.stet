@@ -236,10 +236,6 @@ pub fn Network.plan(self, motif: Motif, coloring: [Color]) -> Plan {
 
   var knots = List<Knot>()
   for step, junction in @junctions {
-    invariant every done in 0..step {
-      if @is_colored_by(coloring) { @junctions[done].is_tied_with(knots[done], coloring) }
-    }
-
     is_on_left = 2 * (motif.cells[step % motif.cells.size].left + 1) <= motif.strings
     knots.push(junction.knot(coloring, is_on_left))
   }

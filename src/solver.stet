@@ -82,7 +82,6 @@ fn attempt(network: Network, edit guide: Guide, allowance: Int, deadline: Deadli
 
   var unseen: Size = 0, dead_ends = 0  // `unseen` is the first change that hasn't been followed up.
   while dead_ends < allowance and not deadline.has_passed() {
-    invariant candidates.sets.size == network.segments
     invariant every junction in network.junctions {
       candidates.watches(junction, unseen)
         and can_go_back(junction, candidates.sets, candidates.trail)
@@ -150,6 +149,7 @@ fn follow_up(
       if (old candidates).watches(junction, first) { candidates.watches(junction, at) }
     }
 
+    // Revising rules out no coloring that fits.
     invariant every coloring: [Color] {
       if network.accepts(coloring) and (old candidates).keeps(coloring) {
         candidates.keeps(coloring)
@@ -158,7 +158,7 @@ fn follow_up(
 
     steps = touching[candidates.trail[at].segment]
     for next, step in steps {
-      invariant candidates.follows_from(old candidates)
+      // A broken junction is beside a later change, or is still to come in this loop.
       invariant every other, junction in network.junctions {
         if (old candidates).watches(junction, first) {
           candidates.watches(junction, at + 1)
@@ -192,15 +192,7 @@ fn Guide.new(network: Network) -> Guide {
   for step, junction in network.junctions {
     invariant every done in 0..step { is_listed(touching, done, network.junctions[done]) }
 
-    segments = junction.segments()
-    for at, segment in segments {
-      invariant every done in 0..step { is_listed(touching, done, network.junctions[done]) }
-      invariant every done in 0..at {
-        segments[done] < touching.size and touching[segments[done]].has(step)
-      }
-
-      touching[segment].push_unique(step)
-    }
+    for segment in junction.segments() { touching[segment].push_unique(step) }
   }
 
   Guide {
