@@ -52,19 +52,34 @@ Some motifs only bring their strings back after two or more copies. The chart is
 - If it says that a motif is impossible, then no starting order and no knots tie it and bring the
   colors back, however long the chart. That holds whenever the time runs out, so running out of time
   is never mistaken for it.
-- The knots that it shows as a clash are the motif's own, and are impossible by themselves.
-- Every chart is checked on every run, before anything is printed or drawn. The check is proved to
-  pass a chart exactly when each knot shows the color that was drawn, on one of the two strings that
-  really enter it, and the colors are back in their starting order at the end of a copy of the motif.
+- The knots that it picks as a clash are the motif's own, and are impossible by themselves, however
+  early the narrowing stops.
+- In every chart, each knot shows the color that was drawn, on one of the two strings that really
+  enter it, and the colors are back in their starting order at the end of a copy of the motif.
+- Whatever the search finds is such a chart, both before and after its knots are made plainer, and
+  wherever the time runs out. The chart is also checked on every run, and that check can't fail.
+- A motif's knots lie in staggered rows, with each pair of a row knotted exactly once and in the
+  color that its row gives it. A chart's knots fill its rows in the same way, with each copy of the
+  motif directly below the last.
 
-These are about the motif once it's been read. src/plan.stet defines what it means to tie one.
+The proofs begin once the file has been read into rows of colors, and end at the chart or the clash,
+before it's printed or drawn. They don't say that the search reaches a verdict, or that the program
+as a whole never panics. src/plan.stet defines what it means to tie a motif, and src/stagger.stet
+what staggered rows are.
 
 ## What's only tested
 
-- Reading a motif, laying it out in staggered rows, and what each of the four knots does.
+- Reading a motif's text, including how many strings it has and which rows are indented.
+- What each of the four knots does. The proofs take that from a table, and the tests have a model of
+  their own.
 - That the search finds a chart when there is one. Its verdicts are compared with trying every order
   of the strings, on 800 small motifs.
-- The printed steps and the pictures. Tests tie a bracelet from the text alone and from the chart's
-  SVG alone, and compare the preview's knots with the motif.
-- Printing a clash, and leaving needless knots out of it.
-- That the search stops at its time limit, and prefers plain knots.
+- The printed steps and the pictures, on 30 motifs of 3 to 14 strings and up to 102 rows, many with
+  dots. Tests tie a bracelet from the text alone and from the chart's SVG alone, and expect the same
+  one. They compare it with the chart's strings, the strings to cut, and the preview's knots, their
+  lean, its edges and its loose ends. They also read the words beside each arrow in the key.
+- That a chart ends at the first copy that brings the colors back, and uses only the motif's colors.
+- Printing a clash. Tests read 60 back from the text, and check by trying every order that each is
+  impossible and needs all of its knots. Not every clash does (see NOTES.md).
+- That the search and the narrowing stop at the time limit, that a verdict stands if time runs out
+  after it, and that plain knots are preferred.
