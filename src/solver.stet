@@ -219,20 +219,17 @@ fn Guide.next_guess(edit self, network: Network, sets: [ColorSet]) -> (Size, Col
     every set in sets { set.count() <= 1 }
   }
 
-  var best: Size? = none, best_score = 0.0
+  var best: Size? = none, best_score = -1.0
   for segment, set in sets {
-    invariant if best is none {
-      every done in 0..segment { sets[done].count() <= 1 }
-    }
-
     if set.count() <= 1 {
       @last_colors[segment] = set.first()
-    } else if best is none or @trouble[segment] > best_score * F64(set.count()) {
+    } else if @trouble[segment] > best_score * F64(set.count()) {
       (best, best_score) = (segment, @trouble[segment] / F64(set.count()))
     }
   }
 
-  segment = try best
+  // Looking again keeps the claim from resting on floats, and costs nothing in the loop above.
+  segment = try (best else sets.find_where(set => set.count() > 1))
   (segment, @likely_color(network, segment, sets[segment]))
 }
 
