@@ -54,6 +54,12 @@ test "comments, blank lines, case, CR LF and a byte-order mark don't matter" {
   expect design.motif.colors().map(used => design.palette.dye(used).name) == ["#d22", "royalblue"]
 }
 
+// Shift-Return puts U+2028 in the text in some editors, and a vertical tab in others.
+test "a soft line break ends a row, or a comment" {
+  expect parse("R R\u{2028} W\nB B\u{2028} W\n").motif.lines() == ["R R", " W", "B B", " W"]
+  expect parse("# Stripes\u{b}R R\u{b} R\nB B\n B\n").motif.lines() == ["R R", " R", "B B", " B"]
+}
+
 test "each mistake is explained" {
   expect refusal(each("", "R = red", ". .\n .")) == "the motif has no colored knots"
   expect refusal(each("R", "R R\n R\nR R")).starts_with("staggered rows repeat in pairs")
