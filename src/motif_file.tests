@@ -1,3 +1,4 @@
+import random
 import ./motif { Cell }
 import ./samples
 
@@ -8,6 +9,11 @@ fn places(text: Str) -> List<(Int, Int)> {
 fn refusal(text: Str) -> Text {
   _ = parse(text) catch mistake { return mistake.message() }
   "accepted"
+}
+
+fn expect_same_design(text: Str, plain: Str) {
+  (design, expected) = (parse(text), parse(plain))
+  expect design.motif.lines() == expected.motif.lines() and design.palette == expected.palette
 }
 
 test "long and short rows make an even number of strings" {
@@ -58,6 +64,20 @@ test "comments, blank lines, case, CR LF and a byte-order mark don't matter" {
 test "a soft line break ends a row, or a comment" {
   expect parse("R R\u{2028} W\nB B\u{2028} W\n").motif.lines() == ["R R", " W", "B B", " W"]
   expect parse("# Stripes\u{b}R R\u{b} R\nB B\n B\n").motif.lines() == ["R R", " R", "B B", " B"]
+}
+
+// Unicode says that each of these has to end a line.
+const breaks = "\n\r\u{b}\u{c}\u{85}\u{2028}\u{2029}"
+
+test "a file has the same lines, whichever breaks end them" (seed: Int) {
+  var rng = random.new(seed)
+  plain = "# A comment\n" + (rng.choice(samples.all()) else panic("no samples")).file()
+  endings = breaks.char_list().map(ending => Text("{ending}")) + ["\r\n"]
+  var text = ""
+  for line in plain.lines() { text.add(line + endings[rng.below(endings.size)]) }
+
+  expect_same_design(text, plain)
+  expect refusal(text + "?").starts_with("line {plain.lines().size + 1}: ")
 }
 
 test "each mistake is explained" {
