@@ -26,7 +26,7 @@ type Row { line: Int, indent: Size, colors: List<Color?> }
 
 pub fn parse(text: Str) -> Design {
   var rows = List<Row>(), palette = Palette {}
-  for index, content in text.trim_prefix("\u{feff}").lines() {
+  for index, content in with_plain_whitespace(text).lines() {
     line = index + 1
     if content.is_blank() or content.trim().starts_with("#") { continue }
     match content.cut('=') {
@@ -40,6 +40,19 @@ pub fn parse(text: Str) -> Design {
   laid_out = lay_out(rows)
   check_dyes_differ(laid_out.colors(), palette)
   Design { motif: laid_out, palette }
+}
+
+// Editors end lines in several ways, which all look alike. This makes each of them an LF.
+fn with_plain_whitespace(text: Str) -> Text {
+  var plain = ""
+  for character in text.trim_prefix("\u{feff}").replace("\r\n", "\n").chars {
+    plain.push_char(match character {
+      '\r' | '\u{b}' | '\u{c}' | '\u{85}' | '\u{2028}' | '\u{2029}' => '\n'
+      else => character
+    })
+  }
+
+  plain
 }
 
 fn set_dye(edit palette: Palette, name: Str, dye: Str) {
