@@ -36,6 +36,11 @@ test "a row can be indented with any kind of space" {
   expect places("  R B\n{space}B R") == places(" R B\nB R")
 }
 
+test "a no-break space can come before a comment, or around a color" {
+  expect refusal(each("\u{a0}# Hearts", "R\u{a0}= crimson", "R = crimson\u{a0}") + "\nR\n R")
+    == "accepted"
+}
+
 test "each letter is read as the knot at its own row and place" {
   sample = each(samples.all())
   var drawn = List<Cell>()
