@@ -85,6 +85,27 @@ test "a file has the same lines, whichever breaks end them" (seed: Int) {
   expect refusal(text + "?").starts_with("line {plain.lines().size + 1}: ")
 }
 
+// Every kind of space but the tab, which has no one width.
+fn spaces() -> List<Char> {
+  List
+    .filled_by(0x10000, code => Char.of(u32(code)))
+    .filter_map(character => character)
+    .filter(character => character.is_space() and not "\t{breaks}".char_list().has(character))
+}
+
+test "any kind of space is read as a plain one, wherever it is" (seed: Int) {
+  var rng = random.new(seed)
+  rows = (rng.choice(samples.all()) else panic("no samples")).file()
+  plain = " # R = red \n \n R = rgb(220 20 60) \n" + rows.replace("R", "R ")
+  kinds = spaces()
+  var text = ""
+  for character in plain.chars {
+    text.push_char(if character == ' ' { kinds[rng.below(kinds.size)] } else { character })
+  }
+
+  expect_same_design(text, plain)
+}
+
 test "each mistake is explained" {
   expect refusal(each("", "R = red", ". .\n .")) == "the motif has no colored knots"
   expect refusal(each("R", "R R\n R\nR R")).starts_with("staggered rows repeat in pairs")
