@@ -42,12 +42,14 @@ pub fn parse(text: Str) -> Design {
   Design { motif: laid_out, palette }
 }
 
-// Editors end lines in several ways, which all look alike. This makes each of them an LF.
+// Pasted text has many kinds of line break and space, which look alike. This leaves only LFs, plain
+// spaces and tabs, since those are all that `lines`, `trim` and CSS colors know.
 fn with_plain_whitespace(text: Str) -> Text {
   var plain = ""
   for character in text.trim_prefix("\u{feff}").replace("\r\n", "\n").chars {
     plain.push_char(match character {
-      '\r' | '\u{b}' | '\u{c}' | '\u{85}' | '\u{2028}' | '\u{2029}' => '\n'
+      '\n' | '\r' | '\u{b}' | '\u{c}' | '\u{85}' | '\u{2028}' | '\u{2029}' => '\n'
+      _ if character.is_space() and character != '\t' => ' '
       else => character
     })
   }
