@@ -36,6 +36,12 @@ test "a row can be indented with any kind of space" {
   expect places("  R B\n{space}B R") == places(" R B\nB R")
 }
 
+// Some editors put a tab in place of eight spaces. With the first row shifted, this has no chart.
+test "a tab isn't taken for less than seven spaces" {
+  expect refusal("       R B\n\tB R\n       B W\n\tB G")
+    == "line 2: which row is shifted depends on how wide a tab is: indent with spaces"
+}
+
 test "a no-break space can come before a comment, or around a color" {
   expect refusal(each("\u{a0}# Hearts", "R\u{a0}= crimson", "R = crimson\u{a0}") + "\nR\n R")
     == "accepted"
