@@ -112,6 +112,33 @@ test "any kind of space is read as a plain one, wherever it is" (seed: Int) {
   expect_same_design(text, plain)
 }
 
+// The text as an editor shows it, with a tab stop after every so many columns.
+fn on_screen(lines: [Text], tab_width: Int) -> Text {
+  lines
+    .map(line => {
+      var shown = ""
+      for character in line.chars {
+        shown.push_char(if character == '\t' { ' ' } else { character })
+        while character == '\t' and shown.size % tab_width != 0 { shown.push(' ') }
+      }
+
+      shown
+    })
+    .join("\n")
+}
+
+const indents: List<Text> = ["", " ", "  ", "    ", "        ", "\t", "\t ", " \t", "   \t", "\t\t"]
+
+test "a motif is read as editors show it, and is refused only if they disagree" {
+  lines: List<Text> = [each(indents) + "R\tB", each(indents) + each("B R", "B")]
+  seen = Set.of(List.filled_by(7, at => places(on_screen(lines, 2 + at)))).keys()
+  if seen is [agreed] {
+    expect places(lines.join("\n")) == agreed
+  } else {
+    expect refusal(lines.join("\n")).contains("how wide a tab is")
+  }
+}
+
 test "each mistake is explained" {
   expect refusal(each("", "R = red", ". .\n .")) == "the motif has no colored knots"
   expect refusal(each("R", "R R\n R\nR R")).starts_with("staggered rows repeat in pairs")
