@@ -25,7 +25,8 @@
 - A motif may have other clashes beside the one that's shown. A clash can also keep a knot that it
   doesn't need, if showing that would take a long search or more copies of the motif.
 - Any kind of line break ends a line, such as a lone CR or the one that Shift-Return types.
-- Any kind of space is read as a plain one. In a row's indent each counts as one, even a tab.
+- Any kind of space is read as a plain one. A tab goes to the next tab stop, and a motif is refused
+  if tabs of 2 to 8 columns wouldn't all shift the same rows.
 - A dot can come out differently in each copy of the motif within a chart.
 - A motif is refused if it has only dots, gives a letter a color twice or a see-through one, or uses
   two letters that have the same color.

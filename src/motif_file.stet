@@ -20,9 +20,10 @@ pub type Problem =
   | no_colors
   | odd_rows
   | not_staggered
+  | unclear_indent
   | wrong_length(expected: Int)
 
-type Row { line: Int, indent: Size, colors: List<Color?> }
+type Row { line: Int, indent: Text, colors: List<Color?> }
 
 pub fn parse(text: Str) -> Design {
   var rows = List<Row>(), palette = Palette {}
@@ -65,10 +66,10 @@ fn set_dye(edit palette: Palette, name: Str, dye: Str) {
 }
 
 fn parse_row(line: Int, content: Str) -> Row {
-  var colors = List<Color?>(), indent: Size = 0
+  var colors = List<Color?>(), indent = ""
   for character in content.chars {
     if character.is_space() {
-      if colors.is_empty() { indent += 1 }
+      if colors.is_empty() { indent.push_char(character) }
       continue
     }
 
@@ -94,7 +95,7 @@ fn lay_out(rows: [Row]) -> Motif {
   if (upper - lower).abs() > 1 { fail Mistake { line: rows[1].line, problem: :not_staggered } }
 
   strings = upper + lower + 1
-  starts_indented = if upper == lower { rows[0].indent > rows[1].indent } else { upper < lower }
+  starts_indented = if upper == lower { is_further_in(rows[0], rows[1]) } else { upper < lower }
   for index, row in rows {
     expected = motif.knots_in_row(strings, motif.first_string(index, starts_indented))
     if row.colors.size != expected {
@@ -103,6 +104,28 @@ fn lay_out(rows: [Row]) -> Motif {
   }
 
   Motif(strings, starts_indented, rows.map(row => row.colors))
+}
+
+// The file doesn't say how wide its author's editor made a tab, so all the usual widths have to
+// agree.
+fn is_further_in(upper: Row, lower: Row) -> Bool {
+  answers =
+    [2, 3, 4, 5, 6, 7, 8].map(tab_width => upper.column(tab_width) > lower.column(tab_width))
+  if answers.has(true) and answers.has(false) {
+    fail Mistake { line: lower.line, problem: :unclear_indent }
+  }
+
+  answers[0]
+}
+
+// Where the row's first knot appears on the screen.
+fn Row.column(self, tab_width: Int) -> Int {
+  var column = 0
+  for character in @indent.chars {
+    column += if character == '\t' { tab_width - column % tab_width } else { 1 }
+  }
+
+  column
 }
 
 // The search takes two letters for two colors. If their strings looked the same, it could call a
@@ -128,6 +151,7 @@ pub fn Mistake.message(self) -> Text {
     :no_colors => "the motif has no colored knots"
     :odd_rows => "staggered rows repeat in pairs: add a row, which can be all dots, or remove one"
     :not_staggered => "neighboring rows can differ by one knot at most"
+    :unclear_indent => "which row is shifted depends on how wide a tab is: indent with spaces"
     :wrong_length(expected) => "this row should have {expected.with_noun("knot", "knots")}"
   }
 

@@ -30,7 +30,7 @@ test "equal rows make an odd number, and the indentation says which is shifted" 
 
 // Text that's pasted from a web page or a word processor often has such spaces.
 test "a row can be indented with any kind of space" {
-  space = each("\t", "\u{a0}", "\u{2003}", "\u{3000}")
+  space = each("\u{a0}", "\u{2003}", "\u{3000}")
   expect places("{space}R B\nB R") == places(" R B\nB R")
   expect places("{space}R B\n  B R") == places("R B\n B R")
   expect places("  R B\n{space}B R") == places(" R B\nB R")
@@ -159,7 +159,9 @@ table Piece | text: Str {
   space     | " "
   no_break  | "\u{a0}"
   no_width  | "\u{200b}"
+  tab       | "\t"
   new_line  | "\n"
+  soft_line | "\u{2028}"
   equals    | "="
   dye       | "teal"
 }
