@@ -75,6 +75,15 @@ test "a picture that can't be saved exits with 4" with scenarios {
   })
 }
 
+test "a disk that fills up doesn't leave the new chart with an earlier preview" with scenarios {
+  with_motif(chevron, () => {
+    for kind in ["chart", "preview"] { scenarios.write_file("motif-{kind}.svg", "earlier") }
+    scenarios.main_host().edit_disk(disk => { disk.free_bytes = 30_000 })  // Only the chart fits.
+    expect run_command("motif.txt").exit_code == 4
+    expect read_file("motif-chart.svg") != "earlier" and read_file("motif-preview.svg") != "earlier"
+  })
+}
+
 test "a chart says when it goes through the motif more than once" with scenarios {
   with_motif("ABC\nCC\nBAB\nAA", () => {
     expect run_command("motif.txt").stdout.lines()[0]
