@@ -84,6 +84,27 @@ test "a disk that fills up doesn't leave the new chart with an earlier preview" 
   })
 }
 
+// Which motif each picture shows, leaving out any that's missing or empty.
+fn motifs_in_pictures() -> List<Text> {
+  ["chart", "preview"].filter_map(kind => {
+    picture = read_file("motif-{kind}.svg") else ""
+    if picture.is_empty() { return none }
+    expect picture.ends_with("</svg>\n")
+    Text(if picture.contains("#ff0000") { "red" } else { "yellow" })
+  })
+}
+
+test "whatever stops a run, the pictures are never of two bracelets" with scenarios {
+  with_motif("R\n R", () => {
+    expect run_command("motif.txt").exit_code == 0 and motifs_in_pictures() == ["red", "red"]
+    scenarios.write_file("motif.txt", "Y\n Y")
+    result = simulate(() => run_command("motif.txt"))
+    expect Set.of(motifs_in_pictures()).size <= 1
+    if result.exit_code != 0 { expect run_command("motif.txt").exit_code == 0 }
+    expect motifs_in_pictures() == ["yellow", "yellow"]
+  })
+}
+
 test "a chart says when it goes through the motif more than once" with scenarios {
   with_motif("ABC\nCC\nBAB\nAA", () => {
     expect run_command("motif.txt").stdout.lines()[0]
