@@ -31,4 +31,5 @@
 - A motif is refused if it has only dots, gives a letter a color twice or a see-through one, or uses
   two letters that have the same color.
 - Pictures replace those of the same name. A run that finds no chart saves and removes nothing.
+  One that's stopped while it saves can leave the preview empty.
 - The preview shows the chart at least three times, and at least 56 rows.

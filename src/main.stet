@@ -74,6 +74,10 @@ fn save_pictures(options: Options, chart: Chart, palette: Palette) -> Text {
   name = motif_name(options.motif.text())
   folder: Path = options.out?.path() else "."
   io.make_folders(folder)
+
+  // If the run stops partway, an earlier preview mustn't be left beside the new chart. It's emptied
+  // and not removed, so that one that's write-protected is left alone.
+  io.save("{folder}/{name}-preview.svg", "")
   io.save("{folder}/{name}-chart.svg", chart_picture.draw(chart, palette, name))
   io.save("{folder}/{name}-preview.svg", preview.draw(chart, palette, name))
   place = if options.out is some(out) { " in {out.text()}" } else { "" }
