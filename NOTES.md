@@ -6,6 +6,15 @@
 - "The chart repeats only once the string colors return" is read as allowing a chart to go through
   the motif several times, since some motifs can't be tied any other way. So "impossible" has to
   mean for a chart of any length.
+- Should a motif be refused if its later rows are indented against its first two? Where the rows are
+  equally long, only those two say which rows are shifted. So if the first row loses its indent in a
+  paste, the stagger is reversed without a warning. Refusing would also turn away untidy drawings.
+- Should a clash have only the knots that it needs? It can keep others, in about one in 20 small
+  random motifs and one in 5 of 12 to 20 strings. A full search for each knot would drop them, but
+  most of those wider motifs would then take the whole time limit, in place of about a second.
+- Should `--out` be required? While the current folder is the default, the program's limits refuse
+  an `--out` that goes through a link from that folder to somewhere else, with "access is denied".
+  The folder's real path works.
 
 ## Rules that must always hold
 1. Each knot joins two neighboring strings, and shows the color of one that really enters it.
@@ -31,5 +40,6 @@
 - A motif is refused if it has only dots, gives a letter a color twice or a see-through one, or uses
   two letters that have the same color.
 - Pictures replace those of the same name. A run that finds no chart saves and removes nothing.
-  One that's stopped while it saves can leave the preview empty.
+  One that's stopped while it saves can leave the preview empty. Two runs that save under one
+  name at the same time don't take turns.
 - The preview shows the chart at least three times, and at least 56 rows.

@@ -21,8 +21,9 @@ The first run saves hearts-chart.svg and hearts-preview.svg, in the current fold
 | 3 | Time ran out. The motif may or may not have a chart. |
 | 4 | The output couldn't be written. |
 
-Motifs of up to about 16 strings usually take under a second. From about 20 strings, some with three
-or more colors run out of time.
+Motifs of up to about 16 strings and 40 rows usually take under a second. From about 20 strings,
+some with three or more colors run out of time, and so can a narrower one with many colors and dots.
+With hundreds of rows, tidying the chart or the clash can use up the limit.
 
 ## Drawing a motif
 
@@ -63,13 +64,14 @@ Some motifs only bring their strings back after two or more copies. The chart is
   motif directly below the last.
 
 The proofs begin once the file has been read into rows of colors, and end at the chart or the clash,
-before it's printed or drawn. They don't say that the search reaches a verdict, or that the program
-as a whole never panics. src/plan.stet defines what it means to tie a motif, and src/stagger.stet
-what staggered rows are.
+before it's printed or drawn. They don't say that the search reaches a verdict, that a clash is any
+smaller than the motif, or that the program as a whole never panics. src/plan.stet defines what it
+means to tie a motif, and src/stagger.stet what staggered rows are.
 
 ## What's only tested
 
-- Reading a motif's text, including how many strings it has and which rows are indented.
+- Reading a motif's text, including how many strings it has and which rows are indented, with
+  every kind of space, tab and line break.
 - What each of the four knots does. The proofs take that from a table, and the tests have a model of
   their own.
 - That the search finds a chart when there is one. Its verdicts are compared with trying every order
@@ -83,3 +85,4 @@ what staggered rows are.
   impossible and needs all of its knots. Not every clash does (see NOTES.md).
 - That the search and the narrowing stop at the time limit, that a verdict stands if time runs out
   after it, and that plain knots are preferred.
+- That a kill, a power cut or a failing disk never leaves a chart and a preview of two bracelets.
