@@ -189,3 +189,68 @@ test "a motif that can't be read exits with 2" with scenarios {
       == CommandResult { exit_code: 2, stderr: "knots: \"lost\": no such file or folder\n" }
   })
 }
+
+// The first of these lost its first indent in a paste. With that put back, it has a chart.
+test "a motif whose indents contradict each other exits with 2, and saves nothing" with scenarios {
+  (text, line) = each(
+    ("G R\nG W\n W B\nR G\n", 3),
+    ("# Spots\nR = crimson\n\nR W W\n    W R W\n     W R W\n    W W R\n", 6),
+    ("R B\n B R\nR B\n B R\n R B\nB R\n", 6),
+    ("R B\n    B R\n\tR B\n    B R\n", 3),
+  )
+
+  with_motif(text, () => {
+    stderr = "knots: motif.txt: line {line}: this row's indent disagrees with the first two rows: "
+      + "check those too, since the slip is often there\n"
+    expect run_command("motif.txt") == CommandResult { exit_code: 2, stderr }
+    expect read_file("motif-chart.svg") is none and read_file("motif-preview.svg") is none
+  })
+}
+
+fn expect_chart(text: Str, heading: Str, rows: [Text]) {
+  with_motif(text, () => {
+    result = run_command("motif.txt")
+    expect result.exit_code == 0 and result.stderr == ""
+    expect result.stdout.starts_with("{heading}\n\n{rows.join("\n")}\n\n")
+  })
+}
+
+test "indents can be untidy or missing, and don't matter if the rows' lengths differ"
+    with scenarios {
+  expect_chart(
+    " G R\nG W\n W B\nR G\n",
+    """
+      5 strings, repeating every 4 rows
+      Strings: R: 2 red, W: 1 white, G: 1 forestgreen, B: 1 royalblue
+      Start, from the left: R W G R B
+      """,
+    ["Row 1:    B   F", "Row 2:  BF  FB", "Row 3:    B   F", "Row 4:  FB  FB"],
+  )
+  expect_chart(
+    " R B\nR B\nR B\nR B\n",
+    """
+      5 strings, repeating every 4 rows
+      Strings: R: 2 red, B: 3 royalblue
+      Start, from the left: R B R B B
+      """,
+    ["Row 1:    B   B", "Row 2:  F   B", "Row 3:    F   B", "Row 4:  FB  BF"],
+  )
+  expect_chart(
+    "R B\nR B\nR B\nR B\n",
+    """
+      5 strings, repeating every 4 rows
+      Strings: R: 3 red, B: 2 royalblue
+      Start, from the left: R R B R B
+      """,
+    ["Row 1:  F   F", "Row 2:    F   B", "Row 3:  F   B", "Row 4:    FB  BF"],
+  )
+  expect_chart(
+    " R R\nB\n R R\n  B\n",
+    """
+      4 strings, repeating every 4 rows
+      Strings: R: 2 red, B: 2 royalblue
+      Start, from the left: R B R B
+      """,
+    ["Row 1:  F   F", "Row 2:    BF", "Row 3:  B   B", "Row 4:    FB"],
+  )
+}
