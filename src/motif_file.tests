@@ -139,6 +139,83 @@ test "a motif is read as editors show it, and is refused only if they disagree" 
   }
 }
 
+// Tidy rows with a few slips in their indents, and some lines between them that aren't rows.
+fn untidy_drawing(edit rng: random.Rng, letters: [Text; 2]) -> List<Text> {
+  usual = [indents[rng.below(indents.size)], indents[rng.below(indents.size)]]
+  var lines = List<Text>()
+  for row in 0..2 + 2 * rng.below(6) {
+    if rng.chance(0.2) {
+      lines.push(indents[rng.below(indents.size)] + ["", "# A comment"][rng.below(2)])
+    }
+
+    indent = if rng.chance(0.2) { indents[rng.below(indents.size)] } else { usual[row % 2] }
+    lines.push(indent + letters[row % 2])
+  }
+
+  lines
+}
+
+// The line and the column of each row's first knot, which is an R.
+fn row_starts(screen: Str) -> List<(Int, Int)> {
+  var starts = List<(Int, Int)>()
+  for index, line in screen.lines() {
+    if line.find('R') is some(column) { starts.push((index + 1, column)) }
+  }
+
+  starts
+}
+
+// The answer that a drawing of equal rows should get, going by what each editor shows.
+fn answer_on_screen(lines: [Text]) -> Text {
+  screens = List.filled_by(7, at => row_starts(on_screen(lines, 2 + at)))
+  [first_shifted] = Set.of(screens.map(rows => if rows[0].1 > rows[1].1 { 0 } else { 1 })).keys()
+    else return "line {screens[0][1].0}: which row is shifted depends on how wide a tab is"
+
+  var contradicted = List<Int>()
+  for rows in screens {
+    for shifted in first_shifted..rows.size by 2 {
+      for other in [shifted - 1, shifted + 1] {
+        if rows.get(other) is some((line, column)) and rows[shifted].1 < column {
+          contradicted.push(max(line, rows[shifted].0))
+        }
+      }
+    }
+  }
+
+  topmost = contradicted.min() else return "row {first_shifted + 1} is shifted"
+  "line {topmost}: this row's indent disagrees with the first two rows"
+}
+
+fn answer(lines: [Text]) -> Text {
+  design = parse(lines.join("\n")) catch mistake { return mistake.message() }
+  if design.motif.cells[0].left == 1 { "row 1 is shifted" } else { "row 2 is shifted" }
+}
+
+test "equal rows are read only in a stagger that no editor shows contradicted" (seed: Int) {
+  var rng = random.new(seed)
+  for _ in 0..20 {
+    letters = Text("R" + " B".repeat(rng.below(3)))
+    lines = untidy_drawing(edit rng, [letters, letters])
+    expect answer(lines).starts_with(answer_on_screen(lines))
+  }
+}
+
+test "long and short rows are read the same whatever their indents" (seed: Int) {
+  var rng = random.new(seed)
+  lines = untidy_drawing(edit rng, if rng.chance(0.5) { ["R B", "R"] } else { ["R", "R B"] })
+  expect_same_design(lines.join("\n"), lines.map(line => Text(line.trim())).join("\n"))
+}
+
+test "any other mistake is reported before indents that contradict each other" {
+  pasted = "G R\nG W\n W B\nR G\n"
+  expect refusal(pasted + "R G").starts_with("staggered rows repeat in pairs")
+  expect refusal(pasted + "R G\nR") == "line 6: this row should have 2 knots"
+  expect refusal(pasted + "R G\nR ?").starts_with("line 6: '?' isn't a knot")
+  expect refusal(pasted + "R = reddish").starts_with("line 5: expected a solid color")
+  expect refusal(pasted + "B = red") == "R and B are the same color: use one letter for both"
+  expect refusal(".\n.\n .\n.") == "the motif has no colored knots"
+}
+
 test "each mistake is explained" {
   expect refusal(each("", "R = red", ". .\n .")) == "the motif has no colored knots"
   expect refusal(each("R", "R R\n R\nR R")).starts_with("staggered rows repeat in pairs")
