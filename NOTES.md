@@ -6,9 +6,6 @@
 - "The chart repeats only once the string colors return" is read as allowing a chart to go through
   the motif several times, since some motifs can't be tied any other way. So "impossible" has to
   mean for a chart of any length.
-- Should a motif be refused if its later rows are indented against its first two? Where the rows are
-  equally long, only those two say which rows are shifted. So if the first row loses its indent in a
-  paste, the stagger is reversed without a warning. Refusing would also turn away untidy drawings.
 - Should a clash have only the knots that it needs? It can keep others, in about one in 20 small
   random motifs and one in 5 of 12 to 20 strings. A full search for each knot would drop them, but
   most of those wider motifs would then take the whole time limit, in place of about a second.
@@ -24,6 +21,10 @@
 4. If I'm told that my motif is impossible, no starting order and no knots will tie it.
 5. A search that runs out of time says so, and is never reported as impossible.
 6. The chart, the preview and the printed steps all show the same bracelet.
+7. If my rows are equally long, I never get a chart or an "impossible" for a stagger that the
+   indents of two neighboring rows contradict.
+8. A motif whose indents don't contradict each other is read as its first two rows say, however
+   untidy the later indents are.
 
 ## Other rules
 - Shorter charts are tried first, and a chart ends at the first copy of the motif that brings the
@@ -35,7 +36,9 @@
   doesn't need, if showing that would take a long search or more copies of the motif.
 - Any kind of line break ends a line, such as a lone CR or the one that Shift-Return types.
 - Any kind of space is read as a plain one. A tab goes to the next tab stop, and a motif is refused
-  if tabs of 2 to 8 columns wouldn't all shift the same rows.
+  if tabs of 2 to 8 columns wouldn't all shift the same one of its first two rows.
+- Indents that contradict each other are reported at the lower row of the topmost such pair, and
+  only if the file has no other mistake.
 - A dot can come out differently in each copy of the motif within a chart.
 - A motif is refused if it has only dots, gives a letter a color twice or a see-through one, or uses
   two letters that have the same color.

@@ -41,7 +41,11 @@ With hundreds of rows, tidying the chart or the clash can use up the limit.
 - Each letter is one knot, in either case. A dot is a knot that may be any of the motif's colors.
 - The rows are staggered as they are on the band, so there has to be an even number of them. Rows of
   5 and 4 knots take 10 strings. Rows that all have 5 take 11, and the second is the shifted one
-  unless the first is indented further. Other spaces don't matter.
+  unless the first is indented further.
+- If the rows are equally long, the motif is refused when a shifted row starts further left than the
+  row just above or below it, with a tab taken at any width from 2 to 8. The two may start in the
+  same column, and the last row isn't compared with the first. A lost indent goes unnoticed where no
+  later row contradicts it, as in a motif of two rows. Other spaces don't matter.
 - `Y = gold` gives a letter a CSS color. Every letter starts with one, such as **R**ed, **O**range,
   **Y**ellow, **G**reen, **B**lue, **P**urple, **W**hite and blac**K**. src/color.stet has the rest.
 - A line that starts with `#` is a comment.
@@ -72,6 +76,8 @@ means to tie a motif, and src/stagger.stet what staggered rows are.
 
 - Reading a motif's text, including how many strings it has and which rows are indented, with
   every kind of space, tab and line break.
+- That indents which contradict each other are refused, at the right line, and that others aren't.
+  Random drawings are compared with what editors would show at each width of a tab.
 - What each of the four knots does. The proofs take that from a table, and the tests have a model of
   their own.
 - That the search finds a chart when there is one. Its verdicts are compared with trying every order

@@ -21,7 +21,11 @@ pub type Problem =
   | odd_rows
   | not_staggered
   | unclear_indent
+  | contrary_indent
   | wrong_length(expected: Int)
+
+// The file doesn't say how wide its author's editor made a tab, so all the usual widths are tried.
+const tab_widths = [2, 3, 4, 5, 6, 7, 8]
 
 type Row { line: Int, indent: Text, colors: List<Color?> }
 
@@ -40,6 +44,9 @@ pub fn parse(text: Str) -> Design {
 
   laid_out = lay_out(rows)
   check_dyes_differ(laid_out.colors(), palette)
+
+  // This comes last, so that any other mistake is reported first.
+  check_indents_agree(rows, starts_indented: laid_out.cells[0].left == 1)
   Design { motif: laid_out, palette }
 }
 
@@ -106,16 +113,27 @@ fn lay_out(rows: [Row]) -> Motif {
   Motif(strings, starts_indented, rows.map(row => row.colors))
 }
 
-// The file doesn't say how wide its author's editor made a tab, so all the usual widths have to
-// agree.
+// Every width of a tab has to give the same answer.
 fn is_further_in(upper: Row, lower: Row) -> Bool {
-  answers =
-    [2, 3, 4, 5, 6, 7, 8].map(tab_width => upper.column(tab_width) > lower.column(tab_width))
+  answers = tab_widths.map(tab_width => upper.column(tab_width) > lower.column(tab_width))
   if answers.has(true) and answers.has(false) {
     fail Mistake { line: lower.line, problem: :unclear_indent }
   }
 
   answers[0]
+}
+
+// Where the rows are equally long, only their indents show the stagger. If they contradict each
+// other, there's no telling which one is the slip.
+fn check_indents_agree(rows: [Row], starts_indented: Bool) {
+  if rows[0].colors.size != rows[1].colors.size { return }
+  for lower in 1..rows.size {
+    is_lower_shifted = motif.first_string(lower, starts_indented) == 1
+    (shifted, other) = if is_lower_shifted { (lower, lower - 1) } else { (lower - 1, lower) }
+    if tab_widths.any(width => rows[shifted].column(width) < rows[other].column(width)) {
+      fail Mistake { line: rows[lower].line, problem: :contrary_indent }
+    }
+  }
 }
 
 // Where the row's first knot appears on the screen.
@@ -152,6 +170,8 @@ pub fn Mistake.message(self) -> Text {
     :odd_rows => "staggered rows repeat in pairs: add a row, which can be all dots, or remove one"
     :not_staggered => "neighboring rows can differ by one knot at most"
     :unclear_indent => "which row is shifted depends on how wide a tab is: indent with spaces"
+    :contrary_indent => "this row's indent disagrees with the first two rows: "
+      + "check those too, since the slip is often there"
     :wrong_length(expected) => "this row should have {expected.with_noun("knot", "knots")}"
   }
 
