@@ -1,17 +1,7 @@
 # Notes
 
 ## Open questions
-- The spec doesn't say how a motif is written. Here it's text with one letter for each knot, in
-  staggered rows as on the band. A drawing on square paper isn't resampled.
-- "The chart repeats only once the string colors return" is read as allowing a chart to go through
-  the motif several times, since some motifs can't be tied any other way. So "impossible" has to
-  mean for a chart of any length.
-- Should a clash have only the knots that it needs? It can keep others, in about one in 20 small
-  random motifs and one in 5 of 12 to 20 strings. A full search for each knot would drop them, but
-  most of those wider motifs would then take the whole time limit, in place of about a second.
-- Should `--out` be required? While the current folder is the default, the program's limits refuse
-  an `--out` that goes through a link from that folder to somewhere else, with "access is denied".
-  The folder's real path works.
+None.
 
 ## Rules that must always hold
 1. Each knot joins two neighboring strings, and shows the color of one that really enters it.
@@ -33,7 +23,8 @@
   or drawing. If it ends once there is a verdict, the verdict stands, and the chart or the
   clash is just less tidy. Otherwise a motif always gets the same answer.
 - A motif may have other clashes beside the one that's shown. A clash can also keep a knot that it
-  doesn't need, if showing that would take a long search or more copies of the motif.
+  doesn't need, if showing that would take a long search or more copies of the motif. It's always a
+  true clash, and a quick answer matters more than a small one.
 - Any kind of line break ends a line, such as a lone CR or the one that Shift-Return types.
 - Any kind of space is read as a plain one. A tab goes to the next tab stop, and a motif is refused
   if tabs of 2 to 8 columns wouldn't all shift the same one of its first two rows.

@@ -13,6 +13,9 @@ SVG. If the motif can't be tied, it shows which knots clash.
 The first run saves hearts-chart.svg and hearts-preview.svg, in the current folder if there's no
 `--out`. The second motif is impossible. The search stops after `--time`, which is 10s by default.
 
+A motif or a folder that's reached through a link may be refused, with "access is denied". Its real
+path works.
+
 | Exit code | Meaning |
 |-|-|
 | 0 | It found a chart. |
