@@ -98,6 +98,29 @@ pub fn Motif.with_free_cells(self, from: Int, to: Int) -> Motif {
   Motif { ..self, cells }
 }
 
+// Returns the motif with these colors, one for each cell.
+pub fn Motif.with_colors(self, colors: [Color?]) -> Motif {
+  var cells = copy @cells
+  for at, edit cell in cells { cell.color = colors[at] }
+  Motif { ..self, cells }
+}
+
+// Returns the cells that touch this one diagonally. The last row touches the first.
+pub fn Motif.touching(self, at: Size) -> List<Cell> {
+  cell = @cells[at]
+  var found = List<Cell>()
+  for row in [(cell.row - 1).floor_mod(@rows), (cell.row + 1) % @rows] {
+    for left in [cell.left - 1, cell.left + 1] {
+      place = @cells.partition_point(other => (other.row, other.left) < (row, left))
+      if @cells.get(place) is some(other) and other.row == row and other.left == left {
+        found.push(other)
+      }
+    }
+  }
+
+  found
+}
+
 // Writes the rows as a motif's file does.
 pub fn Motif.lines(self) -> List<Text> {
   var lines = List.filled(@rows, Text(""))
