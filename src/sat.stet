@@ -1,0 +1,62 @@
+// Finds values that satisfy a formula. Unlike the solver in solver.stet, it learns a clause from
+// each dead end, without which it takes far too long to show that no few changes will do.
+import ./deadline { Deadline }
+import ./formula { Formula, Literal }
+import ./sat_state { State }
+
+// An attempt's allowance of conflicts is this, times 1, 2, 1, 4, 1, 2, 1, 8 and so on. Nothing is
+// forgotten during an attempt, so in time one gets to finish.
+const conflicts_per_attempt = 100
+
+pub type Answer = satisfied(List<Bool>) | unsatisfiable | out_of_time
+
+pub type Sat { pub readonly formula: Formula, state: State }
+
+pub fn Sat.new() -> Sat { Sat { formula: Formula(), state: State() } }
+
+pub fn Sat.add_variable(edit self) -> Literal {
+  @state.add_variable()
+  @formula.add_variable()
+}
+
+// Clauses may be added between searches, and what was learned is kept.
+pub fn Sat.add(edit self, clause: [Literal]) {
+  @formula.add(clause)
+  @state.watch(clause)
+}
+
+// Whenever this literal's variable has to be guessed, the guess is the literal.
+pub fn Sat.prefer(edit self, literal: Literal) { @state.prefer(literal) }
+
+pub fn Sat.solve(edit self, deadline: Deadline) -> Answer {
+  var attempts = 0
+  while not deadline.has_passed() {
+    attempts += 1
+    if @attempt(conflicts_per_attempt << attempts.trailing_zeros(), deadline) is some(answer) {
+      return answer
+    }
+  }
+
+  :out_of_time
+}
+
+fn Sat.attempt(edit self, allowance: Int, deadline: Deadline) -> Answer? {
+  @state.start_over()
+  if @state.has_too_much_learned() { @formula.keep_only(@state.forget_half(@formula.clauses)) }
+
+  var conflicts = 0
+  while conflicts < allowance and not deadline.has_passed() {
+    conflict = @state.propagate(@formula.clauses) else {
+      if @state.guess() { continue }
+      return :satisfied(@state.keep_solution())
+    }
+
+    lesson = @state.analyze(@formula.clauses, conflict)
+    @formula.derive(lesson.clause, lesson.reasons)
+    @state.learn(lesson.clause)
+    if lesson.clause.is_empty() { return :unsatisfiable }
+    conflicts += 1
+  }
+
+  none
+}
