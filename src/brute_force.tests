@@ -58,3 +58,38 @@ pub fn Drawing.can_go_on_forever(self) -> Bool {
     if orders.size == count { return count > 0 }
   }
 }
+
+// Rows and knots count from 0, and the fields are in the order that settles a tie.
+pub data Edit { row: Int, knot: Int, color: Color }
+
+Edit is Ordered
+
+pub fn Drawing.edited(self, edits: [Edit]) -> Drawing {
+  var drawing = copy self
+  for change in edits { drawing.rows[change.row][change.knot] = change.color }
+  drawing
+}
+
+// Returns all of the shortest lists of edits that let the drawing be tied.
+pub fn Drawing.fewest_edits(self, kept: [Color]) -> List<List<Edit>> {
+  letters = Set.of(@rows.flat_map(row => row.filter_map(knot => knot)))
+  var singles = List<Edit>(), lists: List<List<Edit>> = [[]]
+  for row, knots in @rows {
+    for knot, drawn in knots {
+      if drawn is none or kept.any(color => color == drawn) { continue }
+      for color in letters {
+        if color != drawn { singles.push(Edit { row, knot, color }) }
+      }
+    }
+  }
+
+  loop {
+    working = lists.filter(edits => @edited(edits).can_go_on_forever())
+    if lists.is_empty() or not working.is_empty() { return working }
+    lists = lists.flat_map(
+      edits => singles
+        .filter(next => edits.all(done => (done.row, done.knot) < (next.row, next.knot)))
+        .map(next => edits + [next])
+    )
+  }
+}

@@ -98,7 +98,7 @@ fn Question.ask(edit self, deadline: Deadline) -> solver.Answer {
 }
 
 // Ends the chart at the first copy after which the colors are back in their starting order.
-fn shortest_chart(motif: Motif, plan: Plan) -> Chart {
+pub fn shortest_chart(motif: Motif, plan: Plan) -> Chart {
   proved require follows(motif, plan) and repeats(motif, plan)
   claim never panics
   claim result.motif == motif

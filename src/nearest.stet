@@ -1,0 +1,69 @@
+// Looks for the nearest motif to a drawing that has a chart.
+//
+// As in search.stet, each length has two questions. A loop of that many copies gives charts, each
+// nearer than the last, until it has no more. If nothing nearer can even be tied for one more copy,
+// then no chart of any length is nearer. Otherwise the next length is tried.
+import ./chart { Chart }
+import ./color_set { ColorSet }
+import ./deadline { Deadline }
+import ./network { Network }
+import ./puzzle { Puzzle, Solution }
+import ./recoloring { Change, Original }
+import ./search { Untieable }
+
+// A chart of the drawing with these changes.
+pub data Remedy { changes: List<Change>, chart: Chart }
+
+pub type Outcome = fewest(Remedy) | best_so_far(Remedy) | hopeless | out_of_time
+
+pub fn find(untieable: Untieable, kept: ColorSet, deadline: Deadline) -> Outcome {
+  original = Original { motif: untieable.motif, kept }
+  var best: Remedy? = none
+  is_certain = improve(original, edit best, deadline)
+  remedy = best else return if is_certain { :hopeless } else { :out_of_time }
+  if is_certain { :fewest(as_a_plain_run_gives(remedy, deadline)) } else { :best_so_far(remedy) }
+}
+
+// Returns true once nothing is better than `best`, or false if time runs out first.
+fn improve(original: Original, edit best: Remedy?, deadline: Deadline) -> Bool {
+  var copies: Size = 0
+  while not deadline.has_passed() {
+    copies += 1
+    var looped = Puzzle(original, Network.looped(original.motif, copies), deadline)
+    while ask_for_better(edit looped, best, deadline) is :solved(solution) {
+      best = Remedy.of(original, copies, solution)
+    }
+
+    var band = Puzzle(original, Network.loose(original.motif, copies + 1), deadline)
+    if ask_for_better(edit band, best, deadline) is :unsolvable { return true }
+  }
+
+  false
+}
+
+fn ask_for_better(edit question: Puzzle, best: Remedy?, deadline: Deadline) -> puzzle.Answer {
+  if best is some(remedy) {
+    // The drawing itself is impossible, so this is certain however little time is left.
+    if remedy.changes.size == 1 { return :unsolvable }
+    question.demand_fewer_changes(remedy.changes.size, deadline)
+  }
+
+  question.solve(deadline)
+}
+
+fn Remedy.of(original: Original, copies: Size, solution: Solution) -> Remedy {
+  motif = original.changed(solution.changes)
+
+  // A string with no color, or with one that the changes did away with, only ever shows at a dot.
+  used = motif.colors()
+  coloring = solution.coloring.map(color => used.first_where(other => other == color) else used[0])
+  plan = Network.looped(motif, copies).plan(motif, coloring)
+  chart = Chart.of(motif, plan) else panic("a solved loop is a chart")
+  Remedy { changes: solution.changes, chart: search.shortest_chart(motif, chart.plan) }
+}
+
+// Charts the changed motif afresh, if there's time.
+fn as_a_plain_run_gives(remedy: Remedy, deadline: Deadline) -> Remedy {
+  :found(chart) = search.find_chart(remedy.chart.motif, deadline) else return remedy
+  Remedy { ..remedy, chart }
+}

@@ -1,0 +1,81 @@
+import random
+import ./brute_force { Drawing, Edit }
+import ./color { Color }
+import ./motif { Motif }
+import ./motif_file
+import ./ticking { TickingClock }
+
+fn verdict_on(motif: Motif) -> Untieable {
+  :impossible(untieable) = search.find_chart(motif, Deadline.after(1s)) else panic("it has a chart")
+  untieable
+}
+
+// The remedy's chart has to be of the drawing with just these edits, and in its colors.
+fn edits_in(remedy: Remedy, drawing: Drawing) -> List<Edit> {
+  cells = drawing.motif().cells
+  edits = remedy.changes.map(change => {
+    Edit { row: cells[change.at].row, knot: cells[change.at].left / 2, color: change.color }
+  })
+
+  expect remedy.chart.motif == drawing.edited(edits).motif()
+  expect remedy.chart.plan.start.all(color => remedy.chart.motif.colors().has(color))
+  edits
+}
+
+test "the changes are those of trying every recoloring" {
+  set_time_limit(120s)
+  var rng = random.new(4), counts = List<Int>(), hopeless = 0
+  while counts.size < 150 {
+    drawing = Drawing.at_random(edit rng, 8)
+    if drawing.strings > 5 or drawing.can_go_on_forever() { continue }
+    kept = drawing.motif().colors().filter(_ => rng.chance(0.35))
+    expected = drawing.fewest_edits(kept)
+    match find(verdict_on(drawing.motif()), ColorSet.of(kept), Deadline.after(1s)) {
+      :fewest(remedy) => {
+        expect expected.has(edits_in(remedy, drawing))
+        counts.push(remedy.changes.size)
+      }
+      :hopeless => {
+        expect expected.is_empty()
+        hopeless += 1
+      }
+      :best_so_far(_) | :out_of_time => panic("a test's clock stands still")
+    }
+  }
+
+  expect hopeless >= 5 and counts.count(count => count > 1) >= 15
+}
+
+test "wherever the time runs out, what's said is true" {
+  rows = "AA B CC D AB C DA B".words().map(row => row.char_list().map(color.from_letter))
+  drawing = Drawing { strings: 4, colors: 4, is_indented: false, rows }
+  (untieable, fewest) = (verdict_on(drawing.motif()), drawing.fewest_edits([0]))
+  var limit = 0ms, stages = List<Text>()
+  while not stages.has("fewest") {
+    with Clock = TickingClock { time: Clock.monotonic() } {
+      began = Clock.monotonic()
+      outcome = find(untieable, ColorSet.only(0), Deadline.after(limit))
+
+      // Each part of a counter may look at the clock once more.
+      expect Clock.monotonic() - began <= limit + 30ms
+      stages.push(match outcome {
+        :out_of_time => "none"
+        :best_so_far(remedy) => {
+          edits = edits_in(remedy, drawing)
+          expect edits.all(change => rows[change.row][change.knot] != 0)
+          "some"
+        }
+        :fewest(remedy) => {
+          expect fewest.has(edits_in(remedy, drawing))
+          "fewest"
+        }
+        :hopeless => panic("it has a remedy")
+      })
+    }
+
+    limit += 1ms + limit / 50
+  }
+
+  stages.dedup()
+  expect stages == ["none", "some", "fewest"]
+}
