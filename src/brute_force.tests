@@ -93,3 +93,17 @@ pub fn Drawing.fewest_edits(self, kept: [Color]) -> List<List<Edit>> {
     )
   }
 }
+
+pub fn Drawing.is_stray(self, change: Edit) -> Bool {
+  across = @first_string(change.row) + 2 * change.knot
+  for row, knots in @rows {
+    if not [1, @rows.size - 1].has((row - change.row).abs()) { continue }
+    for knot, drawn in knots {
+      if (@first_string(row) + 2 * knot - across).abs() == 1 and drawn == change.color {
+        return false
+      }
+    }
+  }
+
+  true
+}

@@ -7,7 +7,7 @@ import ./chart { Chart }
 import ./color_set { ColorSet }
 import ./deadline { Deadline }
 import ./network { Network }
-import ./puzzle { Puzzle, Solution }
+import ./puzzle { Answer, Puzzle, Solution }
 import ./recoloring { Change, Original }
 import ./search { Untieable }
 
@@ -19,33 +19,43 @@ pub type Outcome = fewest(Remedy) | best_so_far(Remedy) | hopeless | out_of_time
 pub fn find(untieable: Untieable, kept: ColorSet, deadline: Deadline) -> Outcome {
   original = Original { motif: untieable.motif, kept }
   var best: Remedy? = none
-  is_certain = improve(original, edit best, deadline)
+  is_certain = improve(original, :fewer_changes, edit best, deadline)
   remedy = best else return if is_certain { :hopeless } else { :out_of_time }
-  if is_certain { :fewest(as_a_plain_run_gives(remedy, deadline)) } else { :best_so_far(remedy) }
+  if not is_certain { return :best_so_far(remedy) }
+
+  _ = improve(original, :win_tie, edit best, deadline)
+  :fewest(as_a_plain_run_gives(best else remedy, deadline))
 }
 
+type Goal = fewer_changes | win_tie
+
 // Returns true once nothing is better than `best`, or false if time runs out first.
-fn improve(original: Original, edit best: Remedy?, deadline: Deadline) -> Bool {
+fn improve(original: Original, goal: Goal, edit best: Remedy?, deadline: Deadline) -> Bool {
   var copies: Size = 0
   while not deadline.has_passed() {
     copies += 1
     var looped = Puzzle(original, Network.looped(original.motif, copies), deadline)
-    while ask_for_better(edit looped, best, deadline) is :solved(solution) {
+    while ask_for_better(edit looped, goal, best, deadline) is :solved(solution) {
       best = Remedy.of(original, copies, solution)
+
+      // The drawing itself is impossible, so this is certain however little time is left.
+      if goal is :fewer_changes and solution.changes.size == 1 { return true }
     }
 
+    if deadline.has_passed() { break }
     var band = Puzzle(original, Network.loose(original.motif, copies + 1), deadline)
-    if ask_for_better(edit band, best, deadline) is :unsolvable { return true }
+    if ask_for_better(edit band, goal, best, deadline) is :unsolvable { return true }
   }
 
   false
 }
 
-fn ask_for_better(edit question: Puzzle, best: Remedy?, deadline: Deadline) -> puzzle.Answer {
+fn ask_for_better(edit question: Puzzle, goal: Goal, best: Remedy?, deadline: Deadline) -> Answer {
   if best is some(remedy) {
-    // The drawing itself is impossible, so this is certain however little time is left.
-    if remedy.changes.size == 1 { return :unsolvable }
-    question.demand_fewer_changes(remedy.changes.size, deadline)
+    match goal {
+      :fewer_changes => question.demand_fewer_changes(remedy.changes.size, deadline)
+      :win_tie => question.demand_to_win_tie(remedy.changes, deadline)
+    }
   }
 
   question.solve(deadline)

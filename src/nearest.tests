@@ -24,7 +24,7 @@ fn edits_in(remedy: Remedy, drawing: Drawing) -> List<Edit> {
 
 test "the changes are those of trying every recoloring" {
   set_time_limit(120s)
-  var rng = random.new(4), counts = List<Int>(), hopeless = 0
+  var rng = random.new(4), counts = List<Int>(), hopeless = 0, settled_by_strays = 0
   while counts.size < 150 {
     drawing = Drawing.at_random(edit rng, 8)
     if drawing.strings > 5 or drawing.can_go_on_forever() { continue }
@@ -32,7 +32,9 @@ test "the changes are those of trying every recoloring" {
     expected = drawing.fewest_edits(kept)
     match find(verdict_on(drawing.motif()), ColorSet.of(kept), Deadline.after(1s)) {
       :fewest(remedy) => {
-        expect expected.has(edits_in(remedy, drawing))
+        expect edits_in(remedy, drawing)
+          == expected.min_by(edits => (edits.count(change => drawing.is_stray(change)), edits))
+        if expected.min() != edits_in(remedy, drawing) { settled_by_strays += 1 }
         counts.push(remedy.changes.size)
       }
       :hopeless => {
@@ -43,15 +45,16 @@ test "the changes are those of trying every recoloring" {
     }
   }
 
-  expect hopeless >= 5 and counts.count(count => count > 1) >= 15
+  expect hopeless >= 5 and settled_by_strays >= 15 and counts.count(count => count > 1) >= 15
 }
 
 test "wherever the time runs out, what's said is true" {
   rows = "AA B CC D AB C DA B".words().map(row => row.char_list().map(color.from_letter))
   drawing = Drawing { strings: 4, colors: 4, is_indented: false, rows }
   (untieable, fewest) = (verdict_on(drawing.motif()), drawing.fewest_edits([0]))
+  :fewest(settled) = find(untieable, ColorSet.only(0), Deadline.after(1s)) else panic("it has one")
   var limit = 0ms, stages = List<Text>()
-  while not stages.has("fewest") {
+  while not stages.has("settled") {
     with Clock = TickingClock { time: Clock.monotonic() } {
       began = Clock.monotonic()
       outcome = find(untieable, ColorSet.only(0), Deadline.after(limit))
@@ -67,7 +70,7 @@ test "wherever the time runs out, what's said is true" {
         }
         :fewest(remedy) => {
           expect fewest.has(edits_in(remedy, drawing))
-          "fewest"
+          if remedy.changes == settled.changes { "settled" } else { "fewest" }
         }
         :hopeless => panic("it has a remedy")
       })
@@ -77,5 +80,5 @@ test "wherever the time runs out, what's said is true" {
   }
 
   stages.dedup()
-  expect stages == ["none", "some", "fewest"]
+  expect stages == ["none", "some", "fewest", "settled"]
 }

@@ -17,7 +17,7 @@ pub type Answer = solved(Solution) | unsolvable | out_of_time
 // The coloring fits the network, once the drawing has these changes.
 pub data Solution { changes: List<Change>, coloring: List<Color?> }
 
-pub type Puzzle { original: Original, slots: Slots, sat: Sat, changes: Counter }
+pub type Puzzle { original: Original, slots: Slots, sat: Sat, changes: Counter, strays: Counter }
 
 // The network is a band or a loop of the drawing, and only its wiring is used. If time runs out,
 // the puzzle is left unfinished, and `solve` gives no answer.
@@ -44,7 +44,10 @@ pub fn Puzzle.new(original: Original, network: Network, deadline: Deadline) -> P
     demand_knot(edit sat, slots, step % cells.size, junction)
   }
 
-  Puzzle { original, slots, sat, changes: Counter(changed) }
+  strays = original.possible_changes()
+    .filter(change => original.is_stray(change))
+    .map(change => slots.makes(change))
+  Puzzle { original, slots, sat, changes: Counter(changed), strays: Counter(strays) }
 }
 
 fn demand_at_most_one(edit sat: Sat, literals: [Literal]) {
@@ -83,6 +86,31 @@ fn demand_flow(
 
 pub fn Puzzle.demand_fewer_changes(edit self, limit: Size, deadline: Deadline) {
   @changes.demand_fewer(edit @sat, limit, deadline)
+}
+
+// Demands changes that win a tie with these, which have to be as few as can be.
+pub fn Puzzle.demand_to_win_tie(edit self, best: [Change], deadline: Deadline) {
+  strays = best.count(change => @original.is_stray(change))
+  @changes.demand_fewer(edit @sat, best.size + 1, deadline)
+  @strays.demand_fewer(edit @sat, strays + 1, deadline)
+
+  // With as many strays, the first change that's in only one of the two lists mustn't be in `best`.
+  // So each of `best` stays, unless there's a new change before it, and there has to be a new one.
+  var new_changes = List<Literal>()
+  for change in @original.possible_changes() {
+    if best.has(change) {
+      @strays.demand_fewer(
+        edit @sat,
+        strays,
+        deadline,
+        unless: new_changes + [@slots.makes(change)],
+      )
+    } else {
+      new_changes.push(@slots.makes(change))
+    }
+  }
+
+  @strays.demand_fewer(edit @sat, strays, deadline, unless: new_changes)
 }
 
 pub fn Puzzle.solve(edit self, deadline: Deadline) -> Answer {

@@ -9,10 +9,7 @@ pub data Original { motif: Motif, kept: ColorSet }
 // The cell at this index takes this color.
 pub data Change { at: Size, color: Color }
 
-// Reading order, and then the alphabet.
-pub fn Change.is_before(self, other: Change) -> Bool { (@at, @color) < (other.at, other.color) }
-
-// Returns every change that's allowed, in the order of `is_before`.
+// Returns every change that's allowed, in reading order and then by the alphabet.
 pub fn Original.possible_changes(self) -> List<Change> {
   colors = @motif.colors().sorted()
   var changes = List<Change>()
