@@ -1,4 +1,4 @@
-// Reads a motif's file, which README.md describes:
+// Reads and writes a motif's file, which README.md describes:
 //
 //     # A comment
 //     R = crimson
@@ -48,6 +48,14 @@ pub fn parse(text: Str) -> Design {
   // This comes last, so that any other mistake is reported first.
   check_indents_agree(rows, starts_indented: laid_out.cells[0].left == 1)
   Design { motif: laid_out, palette }
+}
+
+pub fn write(design: Design) -> Text {
+  var text = ""
+  for dyed, dye in design.palette.chosen { text.add("{color.letter(dyed)} = {dye.name}\n") }
+  if not text.is_empty() { text.push('\n') }
+  for line in design.motif.lines() { text.add("{line}\n") }
+  text
 }
 
 // Pasted text has many kinds of line break and space, which look alike. This leaves only LFs, plain

@@ -248,3 +248,12 @@ test "any text is refused, or gives a motif that reads back the same" (pieces: L
   again = parse(design.motif.lines().join("\n")).motif
   expect again.strings == design.motif.strings and again.cells == design.motif.cells
 }
+
+expect write(parse("# Spots\nw = #FFF3DC\nrw.\nk=rgb(1 2 3)\nWR"))
+  == "W = #FFF3DC\nK = rgb(1 2 3)\n\nR W .\n W R\n"
+
+test "a design that's written is read back the same" {
+  sample = each(samples.all())
+  design = parse(sample.file())
+  expect parse(write(design)) == design
+}
