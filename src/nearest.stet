@@ -4,8 +4,10 @@
 // nearer than the last, until it has no more. If nothing nearer can even be tied for one more copy,
 // then no chart of any length is nearer. Otherwise the next length is tried.
 import ./chart { Chart }
+import ./color
 import ./color_set { ColorSet }
 import ./deadline { Deadline }
+import ./motif { Motif }
 import ./network { Network }
 import ./puzzle { Answer, Puzzle, Solution }
 import ./recoloring { Change, Original }
@@ -76,4 +78,23 @@ fn Remedy.of(original: Original, copies: Size, solution: Solution) -> Remedy {
 fn as_a_plain_run_gives(remedy: Remedy, deadline: Deadline) -> Remedy {
   :found(chart) = search.find_chart(remedy.chart.motif, deadline) else return remedy
   Remedy { ..remedy, chart }
+}
+
+pub fn explain(drawing: Motif, remedy: Remedy, is_fewest: Bool) -> Text {
+  count = remedy.changes.size.with_noun("knot", "knots")
+  verdict = if is_fewest { "the fewest that will do" } else { "but time ran out, so fewer may do" }
+  var text = "Impossible as drawn. Changed {count}, {verdict}:\n"
+  for change in remedy.changes {
+    cell = drawing.cells[change.at]
+    drawn = cell.color else panic("dots stay dots")
+    text.add("Row {cell.row + 1}, knot {cell.left / 2 + 1}: ")
+    text.add("{color.letter(drawn)} becomes {color.letter(change.color)}\n")
+  }
+
+  remaining = remedy.chart.motif.colors()
+  for lost in drawing.colors().filter(drawn => not remaining.has(drawn)).sorted() {
+    text.add("No {color.letter(lost)} is left. Try --keep {color.letter(lost)}.\n")
+  }
+
+  text
 }
