@@ -1,4 +1,4 @@
-// knots MOTIF [--out FOLDER] [--time LIMIT]
+// knots MOTIF [--out FOLDER] [--time LIMIT] [--nearest]
 import cli
 import io
 import system
@@ -6,17 +6,20 @@ import ./chart { Chart }
 import ./chart_picture
 import ./clash
 import ./color { Palette }
+import ./color_set { ColorSet }
 import ./deadline { Deadline }
 import ./instructions
 import ./motif_file { Design }
+import ./nearest { Remedy }
 import ./preview
-import ./search
+import ./search { Untieable }
 
 // Finds the strings and knots that tie a motif as a friendship bracelet.
 data Options {
   motif: cli.File,       // a text file with a letter for each knot, in staggered rows
   out: cli.File?,        // where to save the pictures, if not in this folder
   time: Duration = 10s,  // how long to search
+  nearest: Bool,         // if it's impossible, change the fewest knots and chart that
 }
 
 Options is cli.Cli {
@@ -49,13 +52,15 @@ fn run(options: Options) -> Exit {
   limit = Deadline.after(options.time)
   match search.find_chart(design.motif, limit) {
     :found(chart) => {
-      saved = save_pictures(options, chart, design.palette) catch e {
+      name = motif_name(options.motif.text())
+      save_pictures(options.folder(), name, chart, design.palette) catch e {
         fail Failure { exit: :write_failed, message: "{e}" }
       }
 
-      print("{instructions.write(chart, design.palette)}\n{saved}\n")
+      print("{instructions.write(chart, design.palette)}\nSaved {options.pictures(name)}\n")
       :charted
     }
+    :impossible(untieable) if options.nearest => run_nearest(options, design, untieable, limit)
     :impossible(untieable) => {
       print(clash.explain(clash.narrow(untieable, limit)))
       :impossible
@@ -69,10 +74,51 @@ fn run(options: Options) -> Exit {
   }
 }
 
-// Returns a line that says what was saved.
-fn save_pictures(options: Options, chart: Chart, palette: Palette) -> Text {
-  name = motif_name(options.motif.text())
-  folder: Path = options.out?.path() else "."
+fn run_nearest(options: Options, design: Design, untieable: Untieable, limit: Deadline) -> Exit {
+  match nearest.find(untieable, ColorSet.empty(), limit) {
+    :fewest(remedy) => give_remedy(options, design, remedy, is_fewest: true)
+    :best_so_far(remedy) => give_remedy(options, design, remedy, is_fewest: false)
+    :hopeless => {
+      print("Impossible: with those knots kept, no recoloring makes this motif repeat.\n")
+      :impossible
+    }
+    :out_of_time => {
+      print(
+        "Out of time after {options.time}. The motif is impossible as drawn, "
+          + "but a near one may have a chart: try a longer --time.\n"
+      )
+      :out_of_time
+    }
+  }
+}
+
+fn give_remedy(options: Options, design: Design, remedy: Remedy, is_fewest: Bool) -> Exit {
+  name = "{motif_name(options.motif.text())}-nearest"
+  save_motif_and_pictures(options, name, remedy.chart, design.palette) catch e {
+    fail Failure { exit: :write_failed, message: "{e}" }
+  }
+
+  changes = nearest.explain(design.motif, remedy, is_fewest)
+  steps = instructions.write(remedy.chart, design.palette)
+  print("{changes}\n{steps}\nSaved {name}.txt, {options.pictures(name)}\n")
+  :charted
+}
+
+fn save_motif_and_pictures(options: Options, name: Str, chart: Chart, palette: Palette) {
+  folder = options.folder()
+  io.make_folders(folder)
+
+  // Through a link, the drawing can be the very file that would be replaced.
+  file: Path = "{folder}/{name}.txt"
+  if io.is_same_file(options.motif.path(), file) { fail io.error(file, :exists) }
+
+  // If the run stops partway, earlier pictures mustn't be left beside the new motif.
+  for kind in ["preview", "chart"] { io.save("{folder}/{name}-{kind}.svg", "") }
+  io.save(file, motif_file.write(Design { motif: chart.motif, palette }))
+  save_pictures(folder, name, chart, palette)
+}
+
+fn save_pictures(folder: Path, name: Str, chart: Chart, palette: Palette) {
   io.make_folders(folder)
 
   // If the run stops partway, an earlier preview mustn't be left beside the new chart. It's emptied
@@ -80,8 +126,14 @@ fn save_pictures(options: Options, chart: Chart, palette: Palette) -> Text {
   io.save("{folder}/{name}-preview.svg", "")
   io.save("{folder}/{name}-chart.svg", chart_picture.draw(chart, palette, name))
   io.save("{folder}/{name}-preview.svg", preview.draw(chart, palette, name))
-  place = if options.out is some(out) { " in {out.text()}" } else { "" }
-  "Saved {name}-chart.svg and {name}-preview.svg{place}"
+}
+
+fn Options.folder(self) -> Path { @out?.path() else "." }
+
+// Names the pictures, and says where they are.
+fn Options.pictures(self, name: Str) -> Text {
+  place = if @out is some(out) { " in {out.text()}" } else { "" }
+  "{name}-chart.svg and {name}-preview.svg{place}"
 }
 
 // The file's name, without its folder or its extension.

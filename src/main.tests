@@ -254,3 +254,135 @@ test "indents can be untidy or missing, and don't matter if the rows' lengths di
     ["Row 1:  F   F", "Row 2:    BF", "Row 3:  B   B", "Row 4:    FB"],
   )
 }
+
+const key = """
+  An indented row skips the first string. After the last row, go back to row 1.
+  F   the left string knots twice and ends on the right
+  B   the right string knots twice and ends on the left
+  FB  the left string knots forward, then back, and stays left
+  BF  the right string knots backward, then forward, and stays right
+  """
+
+const nearest_files: List<Text> = [
+  "motif-nearest.txt", "motif-nearest-chart.svg", "motif-nearest-preview.svg",
+]
+
+const saved_nearest =
+  "Saved motif-nearest.txt, motif-nearest-chart.svg and motif-nearest-preview.svg"
+
+const tulip = """
+  # A tulip
+  R = crimson
+  W = #fff3dc
+
+  W W W W
+   W R W
+  W R R W
+   R R R
+  W R R W
+   W G W
+  W G G W
+   W G W
+  W W W W
+   W W W
+  """
+
+test "the nearest motif is charted and saved, and a plain run on it gives the same" with scenarios {
+  changes =
+    "Impossible as drawn. Changed 1 knot, the fewest that will do:\n" + "Row 4, knot 1: R becomes W"
+  steps = """
+    8 strings, repeating every 10 rows
+    Strings: R: 2 crimson, W: 4 #fff3dc, G: 2 forestgreen
+    Start, from the left: R W R W W G W G
+
+    Row  1:  B   B   F   F
+    Row  2:    B   F   F
+    Row  3:  F   F   F   B
+    Row  4:    F   FB  FB
+    Row  5:  FB  BF  BF  B
+    Row  6:    B   BF  BF
+    Row  7:  F   F   F   B
+    Row  8:    F   F   B
+    Row  9:  F   F   B   B
+    Row 10:    FB  F   BF
+    """
+
+  own_pictures = ["motif-chart.svg", "motif-preview.svg"]
+  with_motif(tulip, () => {
+    for file in own_pictures { scenarios.write_file(file, "earlier") }
+    for file in nearest_files { scenarios.write_file(file, "earlier") }
+    expect run_command("motif.txt --nearest")
+      == CommandResult { stdout: "{changes}\n\n{steps}\n\n{key}\n\n{saved_nearest}\n" }
+    expect read_file("motif-nearest.txt")
+      == tulip.trim_prefix("# A tulip\n").replace(" R R R\n", " W R R\n") + "\n"
+    expect read_file("motif.txt") == tulip
+      and own_pictures.all(file => read_file(file) == "earlier")
+
+    saved = "Saved motif-nearest-chart.svg and motif-nearest-preview.svg in plain"
+    expect run_command("motif-nearest.txt -o plain")
+      == CommandResult { stdout: "{steps}\n\n{key}\n\n{saved}\n" }
+    for file in nearest_files[1..] { expect read_file(file) == read_file("plain/{file}") }
+  })
+}
+
+fn expect_printed(text: Str, options: Str, steps: Str, saved: Str) {
+  with_motif(text, () => {
+    expect run_command("motif.txt {options}")
+      == CommandResult { stdout: "{steps}\n\n{key}\n\n{saved}\n" }
+  })
+}
+
+const poppy = "G G G G\n G R G\nR R R R\n R K R\nR R R R\n G R G\nG G G G\n G G G"
+
+test "a letter that the nearest motif loses is named" with scenarios {
+  steps = """
+    Impossible as drawn. Changed 1 knot, the fewest that will do:
+    Row 4, knot 2: K becomes R
+    No K is left. Try --keep K.
+
+    8 strings, repeating every 8 rows
+    Strings: R: 4 red, G: 4 forestgreen
+    Start, from the left: R G R G G R G R
+
+    Row 1:  B   B   F   F
+    Row 2:    BF  F   FB
+    Row 3:  B   B   FB  FB
+    Row 4:    BF  BF  BF
+    Row 5:  F   F   F   F
+    Row 6:    BF  FB  BF
+    Row 7:  F   F   FB  FB
+    Row 8:    FB  F   BF
+    """
+
+  expect_printed(poppy, "--nearest", steps, saved_nearest)
+}
+
+test "the nearest motif may take two copies to repeat" with scenarios {
+  steps = """
+    Impossible as drawn. Changed 1 knot, the fewest that will do:
+    Row 1, knot 1: W becomes B
+
+    6 strings, repeating every 8 rows (the motif 2 times)
+    Strings: B: 2 royalblue, R: 2 red, W: 2 white
+    Start, from the left: B R W R B W
+
+    Row 1:  F   FB  FB
+    Row 2:    F   BF
+    Row 3:  B   FB  B
+    Row 4:    F   F
+    Row 5:  BF  BF  B
+    Row 6:    FB  B
+    Row 7:  F   FB  F
+    Row 8:    B   B
+    """
+
+  expect_printed("W W B\n B B\nW . W\n R R", "--nearest", steps, saved_nearest)
+}
+
+test "a drawing that can be tied, or has no verdict yet, gets the usual answer" with scenarios {
+  (text, options) = each((chevron, ""), (tulip, "--time 0s"))
+  with_motif(text, () => {
+    expect run_command("motif.txt --nearest {options}") == run_command("motif.txt {options}")
+    expect nearest_files.all(file => read_file(file) is none)
+  })
+}

@@ -99,12 +99,8 @@ pub fn Puzzle.demand_to_win_tie(edit self, best: [Change], deadline: Deadline) {
   var new_changes = List<Literal>()
   for change in @original.possible_changes() {
     if best.has(change) {
-      @strays.demand_fewer(
-        edit @sat,
-        strays,
-        deadline,
-        unless: new_changes + [@slots.makes(change)],
-      )
+      unless = (copy new_changes) + [@slots.makes(change)]
+      @strays.demand_fewer(edit @sat, strays, deadline, unless)
     } else {
       new_changes.push(@slots.makes(change))
     }
