@@ -1,4 +1,4 @@
-// knots MOTIF [--out FOLDER] [--time LIMIT] [--nearest]
+// knots MOTIF [--out FOLDER] [--time LIMIT] [--nearest [--keep LETTERS]]
 import cli
 import io
 import system
@@ -20,10 +20,11 @@ data Options {
   out: cli.File?,        // where to save the pictures, if not in this folder
   time: Duration = 10s,  // how long to search
   nearest: Bool,         // if it's impossible, change the fewest knots and chart that
-}
+  keep: Text?,           // with --nearest, don't change the knots that have these letters
+} where nearest or keep is none, "--keep needs --nearest"
 
 Options is cli.Cli {
-  motif as "MOTIF", out as "-o --out FOLDER", time as "-t --time LIMIT"
+  motif as "MOTIF", out as "-o --out FOLDER", time as "-t --time LIMIT", keep as "--keep LETTERS"
 }
 
 table Exit     | code: u8 {
@@ -43,12 +44,26 @@ fn read_design(file: cli.File) -> Design {
   }
 }
 
+fn kept_colors(keep: Text?, design: Design) -> ColorSet {
+  letters = (keep else return ColorSet.empty()).char_list()
+  used = design.motif.colors()
+  kept = letters.filter_map(color.from_letter).filter(named => used.has(named))
+  if kept.is_empty() or kept.size < letters.size {
+    choices = used.sorted().map(choice => "{color.letter(choice)}").join("")
+    message = "--keep takes one or more of the letters that the motif's knots use: {choices}"
+    fail Failure { exit: :bad_input, message }
+  }
+
+  ColorSet.of(kept)
+}
+
 fn run(options: Options) -> Exit {
   // Only the search's own verdict, which is proved, is reported as impossible.
   claim if succeeds and result is :impossible { search.find_chart returned :impossible(_) }
   claim before clash.explain(_) { search.find_chart returned :impossible(_) }
 
   design = read_design(options.motif)
+  kept = kept_colors(options.keep, design)
   limit = Deadline.after(options.time)
   match search.find_chart(design.motif, limit) {
     :found(chart) => {
@@ -60,7 +75,8 @@ fn run(options: Options) -> Exit {
       print("{instructions.write(chart, design.palette)}\nSaved {options.pictures(name)}\n")
       :charted
     }
-    :impossible(untieable) if options.nearest => run_nearest(options, design, untieable, limit)
+    :impossible(untieable) if options.nearest =>
+      run_nearest(options, design, untieable, kept, limit)
     :impossible(untieable) => {
       print(clash.explain(clash.narrow(untieable, limit)))
       :impossible
@@ -74,8 +90,14 @@ fn run(options: Options) -> Exit {
   }
 }
 
-fn run_nearest(options: Options, design: Design, untieable: Untieable, limit: Deadline) -> Exit {
-  match nearest.find(untieable, ColorSet.empty(), limit) {
+fn run_nearest(
+  options: Options,
+  design: Design,
+  untieable: Untieable,
+  kept: ColorSet,
+  limit: Deadline,
+) -> Exit {
+  match nearest.find(untieable, kept, limit) {
     :fewest(remedy) => give_remedy(options, design, remedy, is_fewest: true)
     :best_so_far(remedy) => give_remedy(options, design, remedy, is_fewest: false)
     :hopeless => {

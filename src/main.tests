@@ -386,3 +386,75 @@ test "a drawing that can be tied, or has no verdict yet, gets the usual answer" 
     expect nearest_files.all(file => read_file(file) is none)
   })
 }
+
+test "knots that are kept stay as drawn" with scenarios {
+  steps = """
+    Impossible as drawn. Changed 2 knots, the fewest that will do:
+    Row 1, knot 2: G becomes R
+    Row 7, knot 2: G becomes R
+
+    8 strings, repeating every 8 rows
+    Strings: R: 4 red, G: 3 forestgreen, K: 1 black
+    Start, from the left: R G R K G R G R
+
+    Row 1:  BF  F   F   F
+    Row 2:    FB  F   FB
+    Row 3:  F   B   F   F
+    Row 4:    F   FB  FB
+    Row 5:  B   F   B   B
+    Row 6:    FB  F   FB
+    Row 7:  BF  B   B   B
+    Row 8:    FB  BF  BF
+    """
+
+  options = "--nearest --keep {each("k", "K", "Kk")} --out pictures"
+  expect_printed(poppy, options, steps, "{saved_nearest} in pictures")
+}
+
+test "if no recoloring will do, it exits with 1 and saves nothing" with scenarios {
+  with_motif("G G G G\n G G G\nR R R R\n R K R\nR R R R\n W W W", () => {
+    stdout = "Impossible: with those knots kept, no recoloring makes this motif repeat.\n"
+    expect run_command("motif.txt --nearest --keep GRK") == CommandResult { exit_code: 1, stdout }
+    expect nearest_files.all(file => read_file(file) is none)
+  })
+}
+
+const daisy = "B B B B\n B W B\nB W W B\n W Y W\nB W W B\n B W B\nB B B B\n B B B"
+
+test "keeping knots makes no difference to a drawing that can be tied" with scenarios {
+  steps = """
+    8 strings, repeating every 8 rows
+    Strings: W: 3 white, B: 4 royalblue, Y: 1 yellow
+    Start, from the left: W B W B B W B Y
+
+    Row 1:  B   B   F   F
+    Row 2:    B   F   F
+    Row 3:  F   F   F   B
+    Row 4:    B   BF  FB
+    Row 5:  F   B   B   B
+    Row 6:    FB  BF  B
+    Row 7:  BF  BF  B   B
+    Row 8:    FB  F   BF
+    """
+
+  expect_printed(daisy, "--nearest --keep Y", steps, "Saved motif-chart.svg and motif-preview.svg")
+}
+
+test "a mistake in --keep exits with 2, even if the drawing can be tied" with scenarios {
+  options = each(
+    "--keep Y",
+    "--nearest --keep YR",
+    "--nearest --keep Y,W",
+    "--nearest --keep .",
+    "--nearest --keep é",
+    "--nearest --keep=",
+    "--nearest --keep",
+    "--keep --nearest",
+  )
+
+  with_motif("R = crimson\n{daisy}", () => {
+    result = run_command("motif.txt {options}")
+    expect result.exit_code == 2 and result.stdout == "" and result.stderr.contains("--keep")
+    expect read_file("motif-chart.svg") is none
+  })
+}
