@@ -1,5 +1,6 @@
 // These tests run the real main on a simulated machine.
 import server/scenarios { CommandResult, read_file, run_command }
+import ./plan { Knot, Plan }
 import ./samples
 import ./ticking { TickingClock }
 
@@ -456,5 +457,103 @@ test "a mistake in --keep exits with 2, even if the drawing can be tied" with sc
     result = run_command("motif.txt {options}")
     expect result.exit_code == 2 and result.stdout == "" and result.stderr.contains("--keep")
     expect read_file("motif-chart.svg") is none
+  })
+}
+
+test "wherever the time runs out, the nearest motif's steps and files are as it says"
+    with scenarios {
+  text = "A A\n B\nC C\n D\nA B\n C\nD A\n B\n"
+  scenarios.run(main_with_ticking_clock, autostart: false, files: [("motif.txt", text)], () => {
+    var limit = 0ms, stages = List<Text>()
+    while not stages.has("fewest") {
+      result = run_command("motif.txt --nearest --keep A --time {limit}")
+      if result.exit_code == 3 {
+        stages.push(stage_of_timeout(result.stdout, limit))
+        expect nearest_files.all(file => read_file(file) is none)
+      } else {
+        expect result.exit_code == 0
+        stages.push(stage_of_remedy(result.stdout, text))
+      }
+
+      limit += 1ms * (1 + limit.ms() / 16)
+    }
+
+    stages.dedup()
+    expect stages == ["no verdict", "no chart", "best so far", "fewest"]
+  })
+}
+
+fn stage_of_timeout(stdout: Str, limit: Duration) -> Text {
+  advice = stdout.trim_prefix("Out of time after {limit}. ")
+  if advice == "The motif may still have a chart: try a longer --time.\n" { return "no verdict" }
+  expect advice
+    == "The motif is impossible as drawn, but a near one may have a chart: try a longer --time.\n"
+  "no chart"
+}
+
+// Makes the listed changes by hand, to a drawing whose As are kept. That has to give the saved
+// motif, and the printed steps have to tie it.
+fn stage_of_remedy(stdout: Str, drawing: Str) -> Text {
+  var rows = drawing.lines().map(line => line.words().map(letter => Text(letter)))
+  listed = stdout.lines().filter(line => line.contains(" becomes "))
+  for line in listed {
+    ([row, knot], [_, _, _, _, from, _, to]) = (samples.integers(line), line.words().list())
+      else panic("a change has a row, a knot and two letters")
+    expect rows[row - 1][knot - 1] == from and from != "A" and from != to
+    rows[row - 1][knot - 1] = to
+  }
+
+  saved = motif_file.parse(read_file("motif-nearest.txt") else "")
+  expect saved.motif == motif_file.parse(rows.map(row => row.join(" ")).join("\n")).motif
+  chart = Chart.of(saved.motif, plan_in(stdout)) else panic("the steps don't tie the saved motif")
+  expect read_file(nearest_files[1]) == chart_picture.draw(chart, saved.palette, "motif-nearest")
+  expect read_file(nearest_files[2]) == preview.draw(chart, saved.palette, "motif-nearest")
+
+  verdict = stdout.lines()[0].trim_prefix("Impossible as drawn. Changed {listed.size} knots, ")
+  if verdict == "the fewest that will do:" { return "fewest" }
+  expect verdict == "but time ran out, so fewer may do:"
+  "best so far"
+}
+
+fn plan_in(stdout: Str) -> Plan {
+  var plan = Plan { start: [], knots: [] }
+  for line in stdout.lines() {
+    if line.strip_prefix("Start, from the left: ") is some(letters) {
+      plan.start = letters.char_list().filter_map(color.from_letter)
+    } else if not plan.start.is_empty() and line.starts_with("Row") {
+      for code in line.words() {
+        if Knot.all.first_where(knot => knot.code == code) is some(knot) { plan.knots.push(knot) }
+      }
+    }
+  }
+
+  plan
+}
+
+// Whether each of the three files has red in it, leaving out any that's missing or empty.
+fn red_in_nearest_files() -> List<Bool> {
+  nearest_files.filter_map(file => {
+    contents = read_file(file) else ""
+    if contents.is_empty() { return none }
+    contents.contains(if file.ends_with(".txt") { "R" } else { "#ff0000" })
+  })
+}
+
+test "whatever stops a run, the nearest motif's files are never of two bracelets" with scenarios {
+  with_motif("R\n G\nB\n Y", () => {
+    expect run_command("motif.txt --nearest --keep R").exit_code == 0
+    expect red_in_nearest_files() == [true, true, true]
+    scenarios.write_file("motif.txt", "K\n G\nB\n Y")
+    result = simulate(() => run_command("motif.txt --nearest"))
+    expect Set.of(red_in_nearest_files()).size <= 1
+    if result.exit_code != 0 { expect run_command("motif.txt --nearest").exit_code == 0 }
+    expect red_in_nearest_files() == [false, false, false]
+  })
+}
+
+test "a nearest motif that can't be saved exits with 4, and prints no steps" with scenarios {
+  with_motif(tulip, () => {
+    result = run_command("motif.txt --nearest -o motif.txt")
+    expect result.exit_code == 4 and result.stdout == "" and result.stderr.contains("motif.txt")
   })
 }
