@@ -28,6 +28,7 @@ None.
   nearest motif, but not reading or drawing. If it ends once there is a verdict, the verdict stands,
   and the chart or the clash is just less tidy. Otherwise a motif always gets the same answer.
 - One change is always called the fewest, even if time runs out, since the drawing is impossible.
+- If `--keep` is given more than once, all of its letters are kept.
 - A changed knot has its new letter in every copy of the motif. A letter that's lost gets no string.
 - NAME-nearest.txt has every color line of the drawing, even for a lost letter, but no comments. If
   the drawing is that very file, through a link, nothing is saved and the exit code is 4.

@@ -20,8 +20,8 @@ data Options {
   out: cli.File?,        // where to save the pictures, if not in this folder
   time: Duration = 10s,  // how long to search
   nearest: Bool,         // if it's impossible, change the fewest knots and chart that
-  keep: Text?,           // with --nearest, don't change the knots that have these letters
-} where nearest or keep is none, "--keep needs --nearest"
+  keep: List<Text>,      // with --nearest, don't change the knots that have these letters
+} where nearest or keep.is_empty(), "--keep needs --nearest"
 
 Options is cli.Cli {
   motif as "MOTIF", out as "-o --out FOLDER", time as "-t --time LIMIT", keep as "--keep LETTERS"
@@ -44,11 +44,12 @@ fn read_design(file: cli.File) -> Design {
   }
 }
 
-fn kept_colors(keep: Text?, design: Design) -> ColorSet {
-  letters = (keep else return ColorSet.empty()).char_list()
+// Each use of --keep adds to the others.
+fn kept_colors(keep: [Text], design: Design) -> ColorSet {
+  letters = keep.join("").char_list()
   used = design.motif.colors()
   kept = letters.filter_map(color.from_letter).filter(named => used.has(named))
-  if kept.is_empty() or kept.size < letters.size {
+  if keep.has("") or kept.size < letters.size {
     choices = used.sorted().map(choice => "{color.letter(choice)}").join("")
     message = "--keep takes one or more of the letters that the motif's knots use: {choices}"
     fail Failure { exit: :bad_input, message }

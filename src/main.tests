@@ -415,7 +415,8 @@ test "knots that are kept stay as drawn" with scenarios {
 test "if no recoloring will do, it exits with 1 and saves nothing" with scenarios {
   with_motif("G G G G\n G G G\nR R R R\n R K R\nR R R R\n W W W", () => {
     stdout = "Impossible: with those knots kept, no recoloring makes this motif repeat.\n"
-    expect run_command("motif.txt --nearest --keep GRK") == CommandResult { exit_code: 1, stdout }
+    keep = each("--keep GRK", "--keep GR --keep K")
+    expect run_command("motif.txt --nearest {keep}") == CommandResult { exit_code: 1, stdout }
     expect nearest_files.all(file => read_file(file) is none)
   })
 }
@@ -449,6 +450,7 @@ test "a mistake in --keep exits with 2, even if the drawing can be tied" with sc
     "--nearest --keep .",
     "--nearest --keep é",
     "--nearest --keep=",
+    "--nearest --keep= --keep Y",
     "--nearest --keep",
     "--keep --nearest",
   )
