@@ -25,13 +25,16 @@ pub fn Sat.add(edit self, clause: [Literal]) {
   @state.watch(clause)
 }
 
-// Whenever this literal's variable has to be guessed, the guess is the literal.
+// Has the search guess this literal in place of its opposite, even where the last solution didn't.
 pub fn Sat.prefer(edit self, literal: Literal) { @state.prefer(literal) }
 
 pub fn Sat.solve(edit self, deadline: Deadline) -> Answer {
   var attempts = 0
   while not deadline.has_passed() {
     attempts += 1
+
+    // Preferences can gain a lot at once, but in a long motif they often lead nowhere.
+    @state.start_over(heeds_preferences: attempts % 2 == 1)
     if @attempt(conflicts_per_attempt << attempts.trailing_zeros(), deadline) is some(answer) {
       return answer
     }
@@ -41,7 +44,6 @@ pub fn Sat.solve(edit self, deadline: Deadline) -> Answer {
 }
 
 fn Sat.attempt(edit self, allowance: Int, deadline: Deadline) -> Answer? {
-  @state.start_over()
   if @state.has_too_much_learned() { @formula.keep_only(@state.forget_half(@formula.clauses)) }
 
   var conflicts = 0

@@ -20,6 +20,7 @@ pub type State {
   followed: Size = 0,         // How much of the trail has been followed up.
   asserted: Size = 0,         // How many of the short clauses are on it.
   agenda: Agenda = Agenda(),
+  heeds_preferences: Bool = true,
 }
 
 data Variable {
@@ -29,6 +30,11 @@ data Variable {
   in_solution: Bool? = none,
   preferred: Bool? = none,
   is_seen: Bool = false,
+}
+
+// Until there's a solution to stay near, a preference is always heeded.
+fn Variable.likely_value(self, heeds_preference: Bool) -> Bool {
+  if heeds_preference or @in_solution is none { @preferred else @last } else { @last }
 }
 
 // A clause is only looked at when one of its two watched literals becomes false, and not even then
@@ -96,7 +102,8 @@ fn State.undo(edit self, size: Size) {
 
 // Undoes everything. The guesses then begin from the last solution, since a better one is most
 // likely to be near it.
-pub fn State.start_over(edit self) {
+pub fn State.start_over(edit self, heeds_preferences: Bool) {
+  @heeds_preferences = heeds_preferences
   @undo(0)
   @asserted = 0
   for edit variable in @variables { variable.last = variable.in_solution else variable.last }
@@ -105,8 +112,7 @@ pub fn State.start_over(edit self) {
 // Returns false if every variable has a value.
 pub fn State.guess(edit self) -> Bool {
   while @agenda.take_next() is some(variable) {
-    value = @variables[variable].preferred else @variables[variable].last
-    literal = Literal { variable, value }
+    literal = Literal { variable, value: @variables[variable].likely_value(@heeds_preferences) }
     if @is_true(literal) or @is_false(literal) { continue }
     @guesses.push(@trail.size)
     @assign(literal, none)
