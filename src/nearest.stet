@@ -9,7 +9,7 @@ import ./color_set { ColorSet }
 import ./deadline { Deadline }
 import ./motif { Motif }
 import ./network { Network }
-import ./puzzle { Answer, Puzzle, Solution }
+import ./puzzle { Goal, Puzzle, Solution }
 import ./recoloring { Change, Original }
 import ./search { Untieable }
 
@@ -20,47 +20,34 @@ pub type Outcome = fewest(Remedy) | best_so_far(Remedy) | hopeless | out_of_time
 
 pub fn find(untieable: Untieable, kept: ColorSet, deadline: Deadline) -> Outcome {
   original = Original { motif: untieable.motif, kept }
-  var best: Remedy? = none
-  is_certain = improve(original, :fewer_changes, edit best, deadline)
+  any_number = Goal.fewer_than(original.motif.cells.size + 1)
+  (best, is_certain) = best_for(original, any_number, deadline)
   remedy = best else return if is_certain { :hopeless } else { :out_of_time }
   if not is_certain { return :best_so_far(remedy) }
 
-  _ = improve(original, :win_tie, edit best, deadline)
-  :fewest(as_a_plain_run_gives(best else remedy, deadline))
+  (winner, _) = best_for(original, :win_tie(remedy.changes), deadline)
+  :fewest(as_a_plain_run_gives(winner else remedy, deadline))
 }
 
-type Goal = fewer_changes | win_tie
-
-// Returns true once nothing is better than `best`, or false if time runs out first.
-fn improve(original: Original, goal: Goal, edit best: Remedy?, deadline: Deadline) -> Bool {
-  var copies: Size = 0
+// Returns the best remedy that it finds for the goal, and whether it's certain that none is better.
+fn best_for(original: Original, first_goal: Goal, deadline: Deadline) -> (Remedy?, Bool) {
+  var best: Remedy? = none, goal = first_goal, copies: Size = 0
   while not deadline.has_passed() {
     copies += 1
     var looped = Puzzle(original, Network.looped(original.motif, copies), deadline)
-    while ask_for_better(edit looped, goal, best, deadline) is :solved(solution) {
+    while looped.solve(goal, deadline) is :solved(solution) {
       best = Remedy.of(original, copies, solution)
+      goal = goal.beyond(solution.changes)
 
       // The drawing itself is impossible, so this is certain however little time is left.
-      if goal is :fewer_changes and solution.changes.size == 1 { return true }
+      if goal is :fewer_than(1) { return (best, true) }
     }
 
     if deadline.has_passed() { break }
-    var band = Puzzle(original, Network.loose(original.motif, copies + 1), deadline)
-    if ask_for_better(edit band, goal, best, deadline) is :unsolvable { return true }
+    if puzzle.is_out_of_reach(original, goal, copies + 1, deadline) { return (best, true) }
   }
 
-  false
-}
-
-fn ask_for_better(edit question: Puzzle, goal: Goal, best: Remedy?, deadline: Deadline) -> Answer {
-  if best is some(remedy) {
-    match goal {
-      :fewer_changes => question.demand_fewer_changes(remedy.changes.size, deadline)
-      :win_tie => question.demand_to_win_tie(remedy.changes, deadline)
-    }
-  }
-
-  question.solve(deadline)
+  (best, false)
 }
 
 fn Remedy.of(original: Original, copies: Size, solution: Solution) -> Remedy {

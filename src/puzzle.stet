@@ -12,6 +12,17 @@ import ./network { Junction, Network }
 import ./recoloring { Change, Original }
 import ./sat { Sat }
 
+// What the changes have to be. A tie is only with changes that are as few as can be.
+pub type Goal = fewer_than(Size) | win_tie(List<Change>)
+
+// The goal that's next, once these changes have met this one.
+pub fn Goal.beyond(self, changes: [Change]) -> Goal {
+  match self {
+    :fewer_than(_) => :fewer_than(changes.size)
+    :win_tie(_) => :win_tie(changes)
+  }
+}
+
 pub type Answer = solved(Solution) | unsolvable | out_of_time
 
 // The coloring fits the network, once the drawing has these changes.
@@ -84,12 +95,31 @@ fn demand_flow(
   sat.add([near_left.negated(), near_right.negated(), far_right])
 }
 
-pub fn Puzzle.demand_fewer_changes(edit self, limit: Size, deadline: Deadline) {
-  @changes.demand_fewer(edit @sat, limit, deadline)
+// Returns true if no changes that meet the goal let this many copies be tied in a row.
+pub fn is_out_of_reach(original: Original, goal: Goal, copies: Size, deadline: Deadline) -> Bool {
+  band = Network.loose(original.motif, copies)
+  var puzzle = Puzzle(original, band, deadline)
+  puzzle.solve(goal, deadline) is :unsolvable
 }
 
-// Demands changes that win a tie with these, which have to be as few as can be.
-pub fn Puzzle.demand_to_win_tie(edit self, best: [Change], deadline: Deadline) {
+// Earlier goals still stand, so each has to ask for more than the last.
+pub fn Puzzle.solve(edit self, goal: Goal, deadline: Deadline) -> Answer {
+  match goal {
+    :fewer_than(limit) => @changes.demand_fewer(edit @sat, limit, deadline)
+    :win_tie(best) => @demand_to_win_tie(best, deadline)
+  }
+
+  match @sat.solve(deadline) {
+    :satisfied(values) => :solved(Solution {
+      changes: @original.possible_changes().filter(change => values[@slots.makes(change).variable]),
+      coloring: List.filled_by(@slots.segments, at => @slots.color_in(values, @slots.cells + at)),
+    })
+    :unsatisfiable => :unsolvable
+    :out_of_time => :out_of_time
+  }
+}
+
+fn Puzzle.demand_to_win_tie(edit self, best: [Change], deadline: Deadline) {
   strays = best.count(change => @original.is_stray(change))
   @changes.demand_fewer(edit @sat, best.size + 1, deadline)
   @strays.demand_fewer(edit @sat, strays + 1, deadline)
@@ -107,17 +137,6 @@ pub fn Puzzle.demand_to_win_tie(edit self, best: [Change], deadline: Deadline) {
   }
 
   @strays.demand_fewer(edit @sat, strays, deadline, unless: new_changes)
-}
-
-pub fn Puzzle.solve(edit self, deadline: Deadline) -> Answer {
-  match @sat.solve(deadline) {
-    :satisfied(values) => :solved(Solution {
-      changes: @original.possible_changes().filter(change => values[@slots.makes(change).variable]),
-      coloring: List.filled_by(@slots.segments, at => @slots.color_in(values, @slots.cells + at)),
-    })
-    :unsatisfiable => :unsolvable
-    :out_of_time => :out_of_time
-  }
 }
 
 // Numbers the variables. The cells' slots come first.

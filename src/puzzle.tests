@@ -25,11 +25,10 @@ test "with no changes, a puzzle can be solved just if its network can be colored
     if expected { colored += 1 }
 
     var counted = Puzzle(Original { motif, kept: ColorSet.empty() }, network, Deadline.after(1s))
-    counted.demand_fewer_changes(1, Deadline.after(1s))
     all_kept = Original { motif, kept: ColorSet.of(motif.colors()) }
     var kept = Puzzle(all_kept, network, Deadline.after(1s))
-    expect (counted.solve(Deadline.after(1s)) is :solved(_)) == expected
-    expect (kept.solve(Deadline.after(1s)) is :solved(_)) == expected
+    expect (counted.solve(:fewer_than(1), Deadline.after(1s)) is :solved(_)) == expected
+    expect (kept.solve(:fewer_than(100), Deadline.after(1s)) is :solved(_)) == expected
   }
 
   expect 50 < colored < 250
@@ -38,10 +37,8 @@ test "with no changes, a puzzle can be solved just if its network can be colored
 test "four colors on three strings need one change, which isn't to a kept knot" {
   motif = motif_file.parse("A\nB\nC\nD").motif
   var puzzle = loop_puzzle(Original { motif, kept: ColorSet.of([0, 1, 3]) }, 1)
-  puzzle.demand_fewer_changes(2, Deadline.after(1s))
-  expect puzzle.solve(Deadline.after(1s)) is :solved(solution)
+  expect puzzle.solve(:fewer_than(2), Deadline.after(1s)) is :solved(solution)
     and solution.changes.map(change => change.at) == [2]
 
-  puzzle.demand_fewer_changes(1, Deadline.after(1s))
-  expect puzzle.solve(Deadline.after(1s)) is :unsolvable
+  expect puzzle.solve(:fewer_than(1), Deadline.after(1s)) is :unsolvable
 }
