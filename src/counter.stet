@@ -32,6 +32,9 @@ pub spec fn Counter.is_right(self, values: [Bool]) -> Bool {
   }
 }
 
+// How many variables it has added.
+pub spec fn Counter.size(self) -> Int { @meanings.size }
+
 // The counter's variables are numbered in order, from this one on.
 pub spec fn Counter.starts_at(self, first: Int) -> Bool {
   every at, meaning in @meanings { meaning.variable == first + at }
@@ -58,7 +61,9 @@ pub fn Counter.demand_fewer(
   unless: [Literal] = [],
 ) {
   claim @inputs == old @inputs
-  claim if (old self).is_unused() { @starts_at((old sat).formula.variables) }
+  claim if (old self).is_unused() {
+    @starts_at((old sat).formula.variables) and @size() <= sat.formula.variables
+  }
 
   // Values that keep to the limit are still allowed.
   claim every values: [Bool] {

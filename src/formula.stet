@@ -18,10 +18,7 @@ pub spec fn is_met(clause: [Literal], values: [Bool]) -> Bool {
   any literal in clause { literal.holds(values) }
 }
 
-pub type Formula {
-  pub readonly variables: Size = 0,
-  pub readonly clauses: List<List<Literal>> = [],
-}
+pub type Formula { pub readonly variables: u32 = 0, pub readonly clauses: List<List<Literal>> = [] }
 
 pub spec fn Formula.allows(self, values: [Bool]) -> Bool {
   every clause in @clauses { is_met(clause, values) }
@@ -39,7 +36,7 @@ pub fn Formula.new() -> Formula { Formula {} }
 // Returns the literal that says that the new variable is true.
 pub fn Formula.add_variable(edit self) -> Literal {
   @variables += 1
-  Literal { variable: u32(@variables - 1), value: true }
+  Literal { variable: @variables - 1, value: true }
 }
 
 pub fn Formula.add(edit self, clause: [Literal]) {
@@ -68,7 +65,7 @@ fn Formula.implies(self, clause: [Literal], reasons: [Size]) -> Bool {
     if result and @allows(values) { is_met(clause, values) }
   }
 
-  var is_false = List.filled(2 * @variables, false)
+  var is_false = List.filled(2 * Size(@variables), false)
   for literal in clause {
     invariant every values: [Bool] { is_met(clause, values) or are_false(is_false, values) }
 

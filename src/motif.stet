@@ -83,6 +83,10 @@ pub fn Motif.colors(self) -> List<Color> {
     if cell.color is some(wanted) { result.has(wanted) }
   }
 
+  claim every used in result {
+    any cell in @cells { cell.color == used }
+  }
+
   var found = List<Color>()
   for cell in @cells {
     if cell.color is some(wanted) { found.push_unique(wanted) }
@@ -98,8 +102,21 @@ pub fn Motif.with_free_cells(self, from: Int, to: Int) -> Motif {
   Motif { ..self, cells }
 }
 
+// The two have the same strings, rows and stagger.
+pub spec fn Motif.has_layout_of(self, other: Motif) -> Bool {
+  @strings == other.strings
+    and @rows == other.rows
+    and @cells.size == other.cells.size
+    and every at, cell in @cells { cell.place() == other.cells[at].place() }
+}
+
+pub spec fn Motif.color_of(self, at: Int) -> Color? { (try @cells.get(at)).color }
+
 // Returns the motif with these colors, one for each cell.
 pub fn Motif.with_colors(self, colors: [Color?]) -> Motif {
+  claim result.has_layout_of(self)
+  claim every at, cell in result.cells { cell.color == colors[at] }
+
   var cells = copy @cells
   for at, edit cell in cells { cell.color = colors[at] }
   Motif { ..self, cells }

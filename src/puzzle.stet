@@ -3,14 +3,19 @@
 // Each cell and each segment is a *slot*, which has a variable for each of the drawing's colors. A
 // cell has one color, which all of its copies show. A segment may be left with none, if no knot
 // needs its string to show, since the search is quicker when it needn't choose.
+part proofs/puzzle
+
 import arrays
 import ./color { Color }
-import ./counter { Counter }
+import ./counter { Counter, completing_is_right, held }
 import ./deadline { Deadline }
 import ./formula { Literal }
-import ./network { Junction, Network }
+import ./motif { Motif }
+import ./network { Junction, Network, segment_at }
+import ./plan { Plan, cell_at, follows, repeats }
 import ./recoloring { Change, Original }
 import ./sat { Sat }
+import ./soundness { has_no_chart, knot_passes_its_colors, segment_color }
 
 // What the changes have to be. A tie is only with changes that are as few as can be.
 pub type Goal = fewer_than(Size) | win_tie(List<Change>)
@@ -33,43 +38,92 @@ pub type Puzzle { original: Original, slots: Slots, sat: Sat, changes: Counter, 
 // The network is a band or a loop of the drawing, and only its wiring is used. If time runs out,
 // the puzzle is left unfinished, and `solve` gives no answer.
 pub fn Puzzle.new(original: Original, network: Network, deadline: Deadline) -> Puzzle {
+  claim result.is_new(original, network)
+
   cells = original.motif.cells
   slots = Slots { colors: original.motif.colors(), cells: cells.size, segments: network.segments }
-  var sat = Sat(), changed = List<Literal>()
-  for _ in 0..(slots.cells + slots.segments) * slots.colors.size { _ = sat.add_variable() }
-  for at, cell in cells {
-    drawn = cell.color else continue
-    as_drawn = slots.has(at, drawn)
-    sat.add(if original.kept.has(drawn) { [as_drawn] } else { slots.choices(at) })
-    sat.prefer(as_drawn)
-    changed.push(as_drawn.negated())
-  }
+  var sat = Sat()
+  for _ in 0..slots.size() * slots.colors.size { _ = sat.add_variable() }
+  demand_colors(edit sat, slots, original)
+  for slot in 0..slots.size() {
+    invariant every values: [Bool] {
+      if slots.obey(original, network, values) { sat.allows(values) }
+    }
 
-  for slot in 0..slots.cells + slots.segments {
     if deadline.has_passed() { break }
-    demand_at_most_one(edit sat, slots.choices(slot))
+    demand_at_most_one(edit sat, slots, slot)
   }
 
   for step, junction in network.junctions {
+    invariant every values: [Bool] {
+      if slots.obey(original, network, values) { sat.allows(values) }
+    }
+
     if deadline.has_passed() { break }
     demand_knot(edit sat, slots, step % cells.size, junction)
   }
 
+  changed = List.filled_by(cells.size, at => slots.differs(at, cells[at].color))
   strays = original.possible_changes()
     .filter(change => original.is_stray(change))
     .map(change => slots.makes(change))
   Puzzle { original, slots, sat, changes: Counter(changed), strays: Counter(strays) }
 }
 
-fn demand_at_most_one(edit sat: Sat, literals: [Literal]) {
-  for at, later in literals {
-    for earlier in literals[..at] { sat.add([earlier.negated(), later.negated()]) }
+// Each cell but a dot has a color, which is its own if it's kept.
+fn demand_colors(edit sat: Sat, slots: Slots, original: Original) {
+  claim sat.formula.variables == (old sat).formula.variables
+  claim every values: [Bool] {
+    if (old sat).allows(values) and slots.are_colored(original, values) { sat.allows(values) }
+  }
+
+  for at, cell in original.motif.cells {
+    invariant every values: [Bool] {
+      if (old sat).allows(values) and slots.are_colored(original, values) { sat.allows(values) }
+    }
+
+    drawn = cell.color else continue
+    as_drawn = slots.has(at, drawn)
+    sat.add(if original.kept.has(drawn) { [as_drawn] } else { slots.choices(at) })
+    sat.prefer(as_drawn)
+  }
+}
+
+fn demand_at_most_one(edit sat: Sat, slots: Slots, slot: Size) {
+  claim sat.formula.variables == (old sat).formula.variables
+  claim every values: [Bool] {
+    if (old sat).allows(values) and slots.has_at_most_one(slot, values) { sat.allows(values) }
+  }
+
+  for later in 0..slots.colors.size {
+    invariant every values: [Bool] {
+      if (old sat).allows(values) and slots.has_at_most_one(slot, values) { sat.allows(values) }
+    }
+
+    for earlier in 0..later {
+      invariant every values: [Bool] {
+        if (old sat).allows(values) and slots.has_at_most_one(slot, values) { sat.allows(values) }
+      }
+
+      sat.add([slots.choice(slot, earlier).negated(), slots.choice(slot, later).negated()])
+    }
   }
 }
 
 // Each color leaves the knot on as many strings as it enters on, and the cell's is among them.
 fn demand_knot(edit sat: Sat, slots: Slots, cell: Size, junction: Junction) {
+  claim sat.formula.variables == (old sat).formula.variables
+  claim every values: [Bool] {
+    if (old sat).allows(values) and slots.make_a_knot(cell, junction, values) { sat.allows(values) }
+  }
+
   for index in 0..slots.colors.size {
+    invariant every values: [Bool] {
+      if (old sat).allows(values) and slots.make_a_knot(cell, junction, values) {
+        sat.allows(values)
+      }
+    }
+
     [in_left, in_right, out_left, out_right] =
       arrays.map(junction.segments(), segment => slots.choice(slots.cells + segment, index))
     shown = slots.choice(cell, index)
@@ -88,6 +142,15 @@ fn demand_flow(
   far_left: Literal,
   far_right: Literal,
 ) {
+  claim sat.formula.variables == (old sat).formula.variables
+  claim every values: [Bool] {
+    near = Int(near_left.holds(values)) + Int(near_right.holds(values))
+    far = Int(far_left.holds(values)) + Int(far_right.holds(values))
+    if (old sat).allows(values) and far >= near and far >= Int(shown.holds(values)) {
+      sat.allows(values)
+    }
+  }
+
   sat.add([shown.negated(), far_left, far_right])
   sat.add([near_left.negated(), far_left, far_right])
   sat.add([near_right.negated(), far_left, far_right])
@@ -97,13 +160,25 @@ fn demand_flow(
 
 // Returns true if no changes that meet the goal let this many copies be tied in a row.
 pub fn is_out_of_reach(original: Original, goal: Goal, copies: Size, deadline: Deadline) -> Bool {
+  claim if result and goal is :fewer_than(limit) { original.needs_at_least(limit) }
+
   band = Network.loose(original.motif, copies)
   var puzzle = Puzzle(original, band, deadline)
-  puzzle.solve(goal, deadline) is :unsolvable
+  spec fresh = puzzle
+  if puzzle.solve(goal, deadline) is not :unsolvable { return false }
+  if goal is :fewer_than(limit) {
+    proof refuted_band_rules_out_charts(original, band, fresh, puzzle.changes, limit)
+  }
+
+  true
 }
 
 // Earlier goals still stand, so each has to ask for more than the last.
 pub fn Puzzle.solve(edit self, goal: Goal, deadline: Deadline) -> Answer {
+  claim if result is :unsolvable and goal is :fewer_than(limit) and (old @changes).is_unused() {
+    (old self).is_refuted(@changes, limit)
+  }
+
   match goal {
     :fewer_than(limit) => @changes.demand_fewer(edit @sat, limit, deadline)
     :win_tie(best) => @demand_to_win_tie(best, deadline)
@@ -142,17 +217,32 @@ fn Puzzle.demand_to_win_tie(edit self, best: [Change], deadline: Deadline) {
 // Numbers the variables. The cells' slots come first.
 data Slots { colors: List<Color>, cells: Size, segments: Size }
 
+fn Slots.size(self) -> Int { @cells + @segments }
+
 // Says that the slot has the color at this index.
 fn Slots.choice(self, slot: Size, index: Size) -> Literal {
+  claim result.variable == @number(slot, index) and result.value
+
   Literal { variable: u32(slot * @colors.size + index), value: true }
 }
 
 fn Slots.choices(self, slot: Size) -> List<Literal> {
+  claim result.size == @colors.size
+  claim every index, choice in result { choice.variable == @number(slot, index) and choice.value }
+
   List.filled_by(@colors.size, index => @choice(slot, index))
 }
 
 fn Slots.has(self, slot: Size, color: Color) -> Literal {
   @choice(slot, @colors.find(color) else panic("it's one of the drawing's colors"))
+}
+
+// Says that a cell isn't as it was drawn. Nothing ever makes a dot's slot take a color.
+fn Slots.differs(self, at: Size, drawn: Color?) -> Literal {
+  require not @colors.is_empty()
+  claim @says_it_differs(result, at, drawn)
+
+  if drawn is some(color) { @has(at, color).negated() } else { @choice(at, 0) }
 }
 
 fn Slots.makes(self, change: Change) -> Literal { @has(change.at, change.color) }

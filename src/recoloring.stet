@@ -2,12 +2,43 @@
 import ./color { Color }
 import ./color_set { ColorSet }
 import ./motif { Motif }
+import ./soundness { has_no_chart }
 
 // A drawing, and the colors whose knots mustn't change.
 pub data Original { motif: Motif, kept: ColorSet }
 
 // The cell at this index takes this color.
 pub data Change { at: Size, color: Color }
+
+// A knot that isn't a dot and isn't kept may take another color that the drawing's knots use.
+pub spec fn Original.allows(self, at: Int, color: Color?) -> Bool {
+  @motif.color_of(at) is some(drawn)
+    and not @kept.has(drawn)
+    and color is some(taken)
+    and taken != drawn
+    and any cell in @motif.cells { cell.color == taken }
+}
+
+pub spec fn Original.may_become(self, other: Motif) -> Bool {
+  other.has_layout_of(@motif) and every at in 0..other.cells.size {
+    other.color_of(at) == @motif.color_of(at) or @allows(at, other.color_of(at))
+  }
+}
+
+// How many of the first `end` knots are different in the other motif.
+pub spec fn Original.distance(self, other: Motif, end: Int) -> Int {
+  claim 0 <= result <= max(end, 0)
+
+  if end <= 0 { return 0 }
+  @distance(other, end - 1) + Int(other.color_of(end - 1) != @motif.color_of(end - 1))
+}
+
+// No motif that the drawing may become by fewer changes has a chart.
+pub spec fn Original.needs_at_least(self, changes: Int) -> Bool {
+  every other: Motif {
+    if @may_become(other) and @distance(other, other.cells.size) < changes { has_no_chart(other) }
+  }
+}
 
 // Returns every change that's allowed, in reading order and then by the alphabet.
 pub fn Original.possible_changes(self) -> List<Change> {

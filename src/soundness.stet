@@ -41,7 +41,7 @@ spec fn dyed(colors: ColorSet, color: Color) -> Color {
   if colors.has(color) { color } else { colors.first() else 0 }
 }
 
-spec fn segment_color(motif: Motif, plan: Plan, segment: Int) -> Color {
+pub spec fn segment_color(motif: Motif, plan: Plan, segment: Int) -> Color {
   if segment < motif.strings { return color_at(motif, plan, 0, segment) }
   (step, side) = ((segment - motif.strings) / 2, (segment - motif.strings) % 2)
   color_at(motif, plan, wrapped(plan, step + 1), cell_at(motif, step).left + side)
@@ -103,4 +103,27 @@ proof fn chart_colors_band(band: Network, motif: Motif, plan: Plan) {
   } by {
     knot_fits(band, motif, plan, step)
   }
+}
+
+// When a chart is tied over and over, each knot lets out the colors that enter it, and one of them
+// is the one that was drawn.
+pub proof fn knot_passes_its_colors(motif: Motif, plan: Plan, step: Int) {
+  require follows(motif, plan), repeats(motif, plan), step >= 0
+
+  spec cell = cell_at(motif, step)
+  spec left = segment_color(motif, plan, segment_at(motif, step, cell.left))
+  spec right = segment_color(motif, plan, segment_at(motif, step, cell.left + 1))
+  spec out_left = segment_color(motif, plan, segment_at(motif, step + 1, cell.left))
+  spec out_right = segment_color(motif, plan, segment_at(motif, step + 1, cell.left + 1))
+  claim (out_left == left and out_right == right) or (out_left == right and out_right == left)
+  claim cell.color is none or cell.color == left or cell.color == right
+
+  same_cell(motif, plan, step)
+  prove is_as_drawn(motif, plan, wrapped(plan, step))
+  segment_has_its_strings_color(motif, plan, step, cell.left)
+  segment_has_its_strings_color(motif, plan, step, cell.left + 1)
+  segment_has_its_strings_color(motif, plan, step + 1, cell.left)
+  segment_has_its_strings_color(motif, plan, step + 1, cell.left + 1)
+  seam_is_invisible(motif, plan, step, cell.left)
+  seam_is_invisible(motif, plan, step, cell.left + 1)
 }
