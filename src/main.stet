@@ -62,6 +62,7 @@ fn run(options: Options) -> Exit {
   // Only the search's own verdict, which is proved, is reported as impossible.
   claim if succeeds and result is :impossible { search.find_chart returned :impossible(_) }
   claim before clash.explain(_) { search.find_chart returned :impossible(_) }
+  claim if not options.nearest { nearest.find never called }
 
   design = read_design(options.motif)
   kept = kept_colors(options.keep, design)
@@ -98,6 +99,10 @@ fn run_nearest(
   kept: ColorSet,
   limit: Deadline,
 ) -> Exit {
+  // Only the search's own verdicts, which are proved, are reported as certain.
+  claim if succeeds and result is :impossible { nearest.find returned :hopeless }
+  claim before give_remedy(_, _, _, is_fewest) { not is_fewest or nearest.find returned :fewest(_) }
+
   match nearest.find(untieable, kept, limit) {
     :fewest(remedy) => give_remedy(options, design, remedy, is_fewest: true)
     :best_so_far(remedy) => give_remedy(options, design, remedy, is_fewest: false)

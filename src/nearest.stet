@@ -10,15 +10,31 @@ import ./deadline { Deadline }
 import ./motif { Motif }
 import ./network { Network }
 import ./puzzle { Goal, Puzzle, Solution }
-import ./recoloring { Change, Original }
+import ./recoloring { Change, Original, impossible_drawing_needs_a_change }
 import ./search { Untieable }
+import ./soundness { has_no_chart }
 
 // A chart of the drawing with these changes.
 pub data Remedy { changes: List<Change>, chart: Chart }
 
+spec fn Remedy.is_for(self, original: Original) -> Bool { original.becomes(@chart.motif, @changes) }
+
 pub type Outcome = fewest(Remedy) | best_so_far(Remedy) | hopeless | out_of_time
 
 pub fn find(untieable: Untieable, kept: ColorSet, deadline: Deadline) -> Outcome {
+  spec asked = Original { motif: untieable.motif, kept }
+
+  // Whatever the clock does, a chart is of the drawing with just the changes that come with it.
+  claim if result is :fewest(remedy) | :best_so_far(remedy) { remedy.is_for(asked) }
+
+  // Nor is it ever wrong about the fewest changes, or that none will do.
+  claim if result is :fewest(remedy) { asked.needs_at_least(remedy.changes.size) }
+  claim if result is :hopeless {
+    every other: Motif {
+      if asked.may_become(other) { has_no_chart(other) }
+    }
+  }
+
   original = Original { motif: untieable.motif, kept }
   any_number = Goal.fewer_than(original.motif.cells.size + 1)
   (best, is_certain) = best_for(original, any_number, deadline)
@@ -26,20 +42,38 @@ pub fn find(untieable: Untieable, kept: ColorSet, deadline: Deadline) -> Outcome
   if not is_certain { return :best_so_far(remedy) }
 
   (winner, _) = best_for(original, :win_tie(remedy.changes), deadline)
+  if winner is some(other) and other.changes.size != remedy.changes.size { panic("that's no tie") }
   :fewest(as_a_plain_run_gives(winner else remedy, deadline))
 }
 
 // Returns the best remedy that it finds for the goal, and whether it's certain that none is better.
 fn best_for(original: Original, first_goal: Goal, deadline: Deadline) -> (Remedy?, Bool) {
+  proved require has_no_chart(original.motif)
+  claim if result.0 is some(remedy) { remedy.is_for(original) }
+  claim if result.1 and first_goal is :fewer_than(limit) {
+    original.needs_at_least(result.0?.changes.size else limit)
+  }
+
   var best: Remedy? = none, goal = first_goal, copies: Size = 0
   while not deadline.has_passed() {
+    invariant if best is some(remedy) { remedy.is_for(original) }
+    invariant if first_goal is :fewer_than(first) {
+      goal is :fewer_than(limit) and limit == (best?.changes.size else first)
+    }
+
     copies += 1
     var looped = Puzzle(original, Network.looped(original.motif, copies), deadline)
     while looped.solve(goal, deadline) is :solved(solution) {
+      invariant if best is some(remedy) { remedy.is_for(original) }
+      invariant if first_goal is :fewer_than(first) {
+        goal is :fewer_than(limit) and limit == (best?.changes.size else first)
+      }
+
       best = Remedy.of(original, copies, solution)
       goal = goal.beyond(solution.changes)
 
       // The drawing itself is impossible, so this is certain however little time is left.
+      proof impossible_drawing_needs_a_change(original)
       if goal is :fewer_than(1) { return (best, true) }
     }
 
@@ -51,6 +85,8 @@ fn best_for(original: Original, first_goal: Goal, deadline: Deadline) -> (Remedy
 }
 
 fn Remedy.of(original: Original, copies: Size, solution: Solution) -> Remedy {
+  claim result.is_for(original) and result.changes == solution.changes
+
   motif = original.changed(solution.changes)
 
   // A string with no color, or with one that the changes did away with, only ever shows at a dot.
@@ -63,6 +99,8 @@ fn Remedy.of(original: Original, copies: Size, solution: Solution) -> Remedy {
 
 // Charts the changed motif afresh, if there's time.
 fn as_a_plain_run_gives(remedy: Remedy, deadline: Deadline) -> Remedy {
+  claim result.changes == remedy.changes and result.chart.motif == remedy.chart.motif
+
   :found(chart) = search.find_chart(remedy.chart.motif, deadline) else return remedy
   Remedy { ..remedy, chart }
 }

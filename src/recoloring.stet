@@ -55,10 +55,66 @@ pub fn Original.possible_changes(self) -> List<Change> {
   changes
 }
 
+// The other motif is the drawing with exactly these changes, which are allowed and in reading
+// order.
+pub spec fn Original.becomes(self, other: Motif, changes: [Change]) -> Bool {
+  other.has_layout_of(@motif)
+    and (every later in 1..changes.size { changes[later - 1].at < changes[later].at })
+    and (every change in changes {
+      @allows(change.at, change.color) and other.color_of(change.at) == change.color
+    })
+    and every at in 0..other.cells.size {
+      other.color_of(at) == @motif.color_of(at) or any change in changes { change.at == at }
+    }
+}
+
+// Checks the changes, which come from the unproved side of the search.
 pub fn Original.changed(self, changes: [Change]) -> Motif {
+  claim @becomes(result, changes) and @may_become(result)
+
+  used = @motif.colors()
   var colors = @motif.cells.map(cell => cell.color)
-  for change in changes { colors[change.at] = change.color }
+  for done, change in changes {
+    invariant every later in 1..done { changes[later - 1].at < changes[later].at }
+    invariant every earlier in 0..done {
+      changes[earlier].at <= changes[done - 1].at
+        and @allows(changes[earlier].at, changes[earlier].color)
+        and colors[changes[earlier].at] == changes[earlier].color
+    }
+
+    invariant every at, color in colors {
+      color == @motif.color_of(at) or any earlier in 0..done { changes[earlier].at == at }
+    }
+
+    drawn = @motif.cells[change.at].color else panic("dots stay dots")
+    if @kept.has(drawn) { panic("a kept knot was changed") }
+    if change.color == drawn or not used.has(change.color) { panic("that's no color to change to") }
+    if done > 0 and changes[done - 1].at >= change.at { panic("the changes are out of order") }
+    colors[change.at] = change.color
+  }
+
   @motif.with_colors(colors)
+}
+
+// With no changes, it's still the drawing.
+pub proof fn impossible_drawing_needs_a_change(original: Original) {
+  require has_no_chart(original.motif)
+  claim original.needs_at_least(1)
+
+  prove every other: Motif {
+    if original.may_become(other) and original.distance(other, other.cells.size) < 1 {
+      other == original.motif
+    }
+  } by {
+    no_distance_is_no_change(original, other, other.cells.size)
+  }
+}
+
+proof fn no_distance_is_no_change(original: Original, other: Motif, end: Int) {
+  require original.distance(other, end) == 0
+  claim every at in 0..end { other.color_of(at) == original.motif.color_of(at) }
+
+  if end > 0 { no_distance_is_no_change(original, other, end - 1) }
 }
 
 // A stray's new color is on none of the knots that touch it in the drawing.
