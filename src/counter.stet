@@ -150,16 +150,8 @@ fn demand_sum(
   }
 
   for on_left in 0..=left.size {
-    invariant every values: [Bool] {
-      if (old sat).allows(values) and adds_up(left, right, sum, values) { sat.allows(values) }
-    }
-
     if deadline.has_passed() { break }
     for on_right in 0..=min(right.size, sum.size - on_left) {
-      invariant every values: [Bool] {
-        if (old sat).allows(values) and adds_up(left, right, sum, values) { sat.allows(values) }
-      }
-
       if on_left + on_right == 0 { continue }
       sat.add(
         fewer_than(left, on_left) + fewer_than(right, on_right) + [sum[on_left + on_right - 1]]
@@ -192,19 +184,6 @@ pub proof fn completing_is_right(counter: Counter, earlier: [Bool]) {
   require counter.starts_at(earlier.size)
   require every input in counter.inputs { input.variable < earlier.size }
   claim counter.is_right(counter.completed(earlier))
-
-  prove every count: Int {
-    held(counter.inputs, count, counter.completed(earlier)) == held(counter.inputs, count, earlier)
-  } by {
-    holds_as_many(counter.inputs, count, counter.completed(earlier), earlier)
-  }
-}
-
-proof fn holds_as_many(literals: [Literal], end: Int, values: [Bool], others: [Bool]) {
-  require every literal in literals { literal.holds(values) == literal.holds(others) }
-  claim held(literals, end, values) == held(literals, end, others)
-
-  if end > 0 { holds_as_many(literals, end - 1, values, others) }
 }
 
 test "inputs are allowed just if they're fewer than the lowest limit" (

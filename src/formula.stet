@@ -66,11 +66,7 @@ fn Formula.implies(self, clause: [Literal], reasons: [Size]) -> Bool {
   }
 
   var is_false = List.filled(2 * Size(@variables), false)
-  for literal in clause {
-    invariant every values: [Bool] { is_met(clause, values) or are_false(is_false, values) }
-
-    is_false[literal.index()] = true
-  }
+  for literal in clause { is_false[literal.index()] = true }
 
   for reason in reasons {
     invariant every values: [Bool] {

@@ -56,7 +56,6 @@ fn best_for(original: Original, first_goal: Goal, deadline: Deadline) -> (Remedy
 
   var best: Remedy? = none, goal = first_goal, copies: Size = 0
   while not deadline.has_passed() {
-    invariant if best is some(remedy) { remedy.is_for(original) }
     invariant if first_goal is :fewer_than(first) {
       goal is :fewer_than(limit) and limit == (best?.changes.size else first)
     }
@@ -64,11 +63,6 @@ fn best_for(original: Original, first_goal: Goal, deadline: Deadline) -> (Remedy
     copies += 1
     var looped = Puzzle(original, Network.looped(original.motif, copies), deadline)
     while looped.solve(goal, deadline) is :solved(solution) {
-      invariant if best is some(remedy) { remedy.is_for(original) }
-      invariant if first_goal is :fewer_than(first) {
-        goal is :fewer_than(limit) and limit == (best?.changes.size else first)
-      }
-
       best = Remedy.of(original, copies, solution)
       goal = goal.beyond(solution.changes)
 

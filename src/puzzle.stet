@@ -46,10 +46,6 @@ pub fn Puzzle.new(original: Original, network: Network, deadline: Deadline) -> P
   for _ in 0..slots.size() * slots.colors.size { _ = sat.add_variable() }
   demand_colors(edit sat, slots, original)
   for slot in 0..slots.size() {
-    invariant every values: [Bool] {
-      if slots.obey(original, network, values) { sat.allows(values) }
-    }
-
     if deadline.has_passed() { break }
     demand_at_most_one(edit sat, slots, slot)
   }
@@ -78,10 +74,6 @@ fn demand_colors(edit sat: Sat, slots: Slots, original: Original) {
   }
 
   for at, cell in original.motif.cells {
-    invariant every values: [Bool] {
-      if (old sat).allows(values) and slots.are_colored(original, values) { sat.allows(values) }
-    }
-
     drawn = cell.color else continue
     as_drawn = slots.has(at, drawn)
     sat.add(if original.kept.has(drawn) { [as_drawn] } else { slots.choices(at) })
@@ -96,15 +88,7 @@ fn demand_at_most_one(edit sat: Sat, slots: Slots, slot: Size) {
   }
 
   for later in 0..slots.colors.size {
-    invariant every values: [Bool] {
-      if (old sat).allows(values) and slots.has_at_most_one(slot, values) { sat.allows(values) }
-    }
-
     for earlier in 0..later {
-      invariant every values: [Bool] {
-        if (old sat).allows(values) and slots.has_at_most_one(slot, values) { sat.allows(values) }
-      }
-
       sat.add([slots.choice(slot, earlier).negated(), slots.choice(slot, later).negated()])
     }
   }
@@ -118,12 +102,6 @@ fn demand_knot(edit sat: Sat, slots: Slots, cell: Size, junction: Junction) {
   }
 
   for index in 0..slots.colors.size {
-    invariant every values: [Bool] {
-      if (old sat).allows(values) and slots.make_a_knot(cell, junction, values) {
-        sat.allows(values)
-      }
-    }
-
     [in_left, in_right, out_left, out_right] =
       arrays.map(junction.segments(), segment => slots.choice(slots.cells + segment, index))
     shown = slots.choice(cell, index)

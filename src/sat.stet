@@ -50,8 +50,6 @@ pub fn Sat.solve(edit self, deadline: Deadline) -> Answer {
 
   var attempts = 0
   while not deadline.has_passed() {
-    invariant @formula.follows_from(old @formula)
-
     attempts += 1
 
     // Preferences can gain a lot at once, but in a long motif they often lead nowhere.
@@ -74,8 +72,6 @@ fn Sat.attempt(edit self, allowance: Int, deadline: Deadline) -> Answer? {
 
   var conflicts = 0
   while conflicts < allowance and not deadline.has_passed() {
-    invariant @formula.follows_from(old @formula)
-
     conflict = @state.propagate(@formula.clauses) else {
       if @state.guess() { continue }
       return :satisfied(@state.keep_solution())

@@ -120,6 +120,8 @@ pub proof fn knot_passes_its_colors(motif: Motif, plan: Plan, step: Int) {
 
   same_cell(motif, plan, step)
   prove is_as_drawn(motif, plan, wrapped(plan, step))
+
+  // Each of the knot's four segments has its string's color.
   segment_has_its_strings_color(motif, plan, step, cell.left)
   segment_has_its_strings_color(motif, plan, step, cell.left + 1)
   segment_has_its_strings_color(motif, plan, step + 1, cell.left)

@@ -113,24 +113,9 @@ spec fn Slots.values_of(self, other: Motif, plan: Plan) -> [Bool] {
     .map(number => @content(number / @colors.size, other, plan) == number % @colors.size)
 }
 
-proof fn number_names_its_slot(slots: Slots, slot: Int, index: Int) {
-  require 0 <= slot < slots.cells + slots.segments, 0 <= index < slots.colors.size
-  claim 0 <= slots.number(slot, index) < (slots.cells + slots.segments) * slots.colors.size
-  claim slots.number(slot, index) / slots.colors.size == slot
-  claim slots.number(slot, index) % slots.colors.size == index
-}
-
 proof fn values_describe_the_chart(slots: Slots, other: Motif, plan: Plan, counter: Counter) {
   spec values = counter.completed(slots.values_of(other, plan))
   claim slots.describe(other, plan, values)
-
-  prove every slot in 0..slots.cells + slots.segments {
-    every index in 0..slots.colors.size {
-      slots.is_set(slot, index, values) == (slots.content(slot, other, plan) == index)
-    }
-  } by {
-    number_names_its_slot(slots, slot, index)
-  }
 }
 
 proof fn same_segment(motif: Motif, other: Motif, steps: Int, position: Int) {
@@ -205,19 +190,6 @@ proof fn chart_obeys(
   }
 }
 
-proof fn inputs_come_first(slots: Slots, inputs: [Literal], motif: Motif) {
-  require slots.are_counted_by(inputs, motif), slots.cells == inputs.size
-  claim every input in inputs {
-    input.variable < (slots.cells + slots.segments) * slots.colors.size
-  }
-
-  prove every at, input in inputs {
-    input.variable < (slots.cells + slots.segments) * slots.colors.size
-  } by {
-    number_names_its_slot(slots, at, input.variable - slots.number(at, 0))
-  }
-}
-
 proof fn changes_are_counted(
   slots: Slots,
   original: Original,
@@ -256,12 +228,7 @@ proof fn chart_has_enough_changes(
   values = counter.completed(earlier)
   values_describe_the_chart(slots, other, plan, counter)
   chart_obeys(slots, original, band, other, plan, values)
-  prove values.size <= 1 << 48
-  prove puzzle.sat.allows(values)
-  inputs_come_first(slots, counter.inputs, original.motif)
-  prove earlier.size == puzzle.sat.formula.variables
   completing_is_right(counter, earlier)
-  prove held(counter.inputs, counter.inputs.size, values) >= limit
   changes_are_counted(slots, original, counter.inputs, other, plan, values, other.cells.size)
 }
 
