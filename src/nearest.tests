@@ -97,3 +97,16 @@ test "changes are counted from 1 with the dots, and lost letters are listed by t
 
     """
 }
+
+test "one change is the fewest, however little time is left" {
+  untieable = verdict_on(motif_file.parse("R\nG\nB\nY").motif)
+  with Clock = TickingClock { time: Clock.monotonic() } {
+    var limit = 0ms, is_fewest = false
+    while not is_fewest {
+      outcome = find(untieable, ColorSet.empty(), Deadline.after(limit))
+      expect not (outcome is :best_so_far(remedy) and remedy.changes.size == 1)
+      is_fewest = outcome is :fewest(_)
+      limit += 1ms
+    }
+  }
+}

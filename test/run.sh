@@ -53,3 +53,36 @@ expect_exit 3 huge.txt --time 1s
 expect_line '^Out of time after 1s'
 [ $(($(date +%s) - began)) -lt 20 ]
 [ ! -e huge-chart.svg ]
+
+# Writes flowers on a level stripe, for this many strings and rows.
+flowers() {
+  awk -v strings="$1" -v rows="$2" 'BEGIN {
+    for (row = 0; row < rows; row++) {
+      for (left = row % 2; left + 1 < strings; left += 2) {
+        across = left - (strings - 2) / 2; down = row % 16 - 6
+        far = across * across + down * down
+        printf "%s", (row % 16 > 13 ? "G" : far < 3 ? "Y" : far < 14 ? "R" : "W")
+      }
+      print ""
+    }
+  }'
+}
+
+# Five changes are certain on 12 strings and 16 rows. A plain run on the result gives the same chart.
+printf '%s\n' KKKKKK KKKKK RRRRRR RRRRR RRRRRR RRRRR RRRRRR RRRRR \
+  RWRRRR WWRRR WRWRRR WWRRR RWRRRR RRRRR RRYYRR RRRRR > doodle.txt
+expect_exit 0 doodle.txt --nearest --time 60s
+expect_line '^Impossible as drawn. Changed 5 knots, the fewest that will do:$'
+expect_exit 0 doodle-nearest.txt --out plain --time 60s
+cmp doodle-nearest-chart.svg plain/doodle-nearest-chart.svg
+
+# A wide one has to get a chart in the default time, with under a sixth of its 304 knots changed.
+flowers 20 32 > bed.txt
+expect_exit 0 bed.txt --nearest
+[ "$(grep -c ' becomes ' out)" -lt 50 ]
+
+# Through a link, the drawing is the file that would be saved. It has to be left alone.
+cp "$examples/crowded.txt" linked-nearest.txt
+ln -s linked-nearest.txt linked.txt
+expect_exit 4 linked.txt --nearest
+cmp "$examples/crowded.txt" linked-nearest.txt
