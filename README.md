@@ -2,16 +2,18 @@
 
 Draw a small colored motif, and this finds the starting order of the strings and the knots that tie
 it as a friendship bracelet. It prints the steps, and saves a knot chart and a preview of the band as
-SVG. If the motif can't be tied, it shows which knots clash.
+SVG. If the motif can't be tied, it shows which knots clash, or charts the nearest motif that can be.
 
 ## Running it
 
     stet build
     tmp/main examples/hearts.txt --out tmp/pictures
     tmp/main examples/crowded.txt --time 30s
+    tmp/main examples/crowded.txt --nearest --keep B --out tmp/pictures
 
 The first run saves hearts-chart.svg and hearts-preview.svg, in the current folder if there's no
-`--out`. The second motif is impossible. The search stops after `--time`, which is 10s by default.
+`--out`. The second motif is impossible, and the third run changes it until it isn't. All of the
+searching stops after `--time`, which is 10s by default.
 
 A motif or a folder that's reached through a link may be refused, with "access is denied". Its real
 path works.
@@ -19,9 +21,9 @@ path works.
 | Exit code | Meaning |
 |-|-|
 | 0 | It found a chart. |
-| 1 | The motif is impossible, with a chart of any length. |
+| 1 | The motif is impossible, with a chart of any length. With `--nearest`, so is every recoloring. |
 | 2 | The motif or the command line has a mistake. |
-| 3 | Time ran out. The motif may or may not have a chart. |
+| 3 | Time ran out. The motif, or with `--nearest` a near one, may or may not have a chart. |
 | 4 | The output couldn't be written. |
 
 Motifs of up to about 16 strings and 40 rows usually take under a second. From about 20 strings,
@@ -55,6 +57,47 @@ With hundreds of rows, tidying the chart or the clash can use up the limit.
 
 Some motifs only bring their strings back after two or more copies. The chart is then that long.
 
+## The nearest motif
+
+If a drawing is impossible, `--nearest` changes as few knots as it can, lists them, and charts the
+result. A drawing that can be tied gets the usual answer.
+
+    Impossible as drawn. Changed 1 knot, the fewest that will do:
+    Row 4, knot 2: K becomes R
+    No K is left. Try --keep K.
+
+- A changed knot takes another letter that the drawing's knots use. Dots stay dots, and are counted
+  when knots are numbered.
+- A tie goes to the fewest strays. A stray's new letter is on none of the knots that touch it
+  diagonally in the drawing, where the last row touches the first. After that, the earlier knot in
+  reading order wins, and then the earlier letter.
+- `--keep KY` protects every knot drawn in those letters, though other knots may still take them.
+  The letters have to be ones that the drawing's knots use, in either case.
+- It saves NAME-nearest.txt, which has the changed motif and your colors, beside
+  NAME-nearest-chart.svg and NAME-nearest-preview.svg. Unless time ran out, a plain run on that file
+  gives the same steps and pictures.
+- If time runs out before the fewest is certain, you get the best chart so far, and the first line
+  says so. If it runs out later, a tie may have gone another way, or more knots may turn back.
+
+These are generated drawings in three or four colors, mostly shapes on a background, with the default
+limit. Those that could be tied as drawn are left out. The ones that got no chart ran out of time
+before the drawing's own verdict.
+
+| Strings | Rows | Drawings | Got a chart | Fewest was certain | Median changes | Most changes |
+|-|-|-|-|-|-|-|
+| 8 | 8 | 27 | 27 | 27 | 1 | 3 of 28 knots |
+| 10 | 12 | 23 | 23 | 23 | 2 | 9 of 54 |
+| 12 | 16 | 37 | 37 | 33 | 3 | 10 of 88 |
+| 16 | 20 | 33 | 32 | 25 | 3 | 17 of 150 |
+| 20 | 24 | 32 | 27 | 17 | 4 | 18 of 228 |
+| 20 | 40 | 30 | 26 | 12 | 5 | 60 of 380 |
+| 20 | 96 | 12 | 11 | 0 | 94 | 228 of 912 |
+
+Up to 12 strings and 16 rows, all 77 that needed five changes or fewer were settled, ties included,
+in under two seconds. Beyond about a thousand knots, the best chart so far may look little like the
+drawing. Memory grows with the knots times the changes: in ten seconds, random letters took 250 MB
+on 1,900 knots, and 5 GB on 15,000.
+
 ## What's proved
 
 - If it says that a motif is impossible, then no starting order and no knots tie it and bring the
@@ -69,11 +112,19 @@ Some motifs only bring their strings back after two or more copies. The chart is
 - A motif's knots lie in staggered rows, with each pair of a row knotted exactly once and in the
   color that its row gives it. A chart's knots fill its rows in the same way, with each copy of the
   motif directly below the last.
+- If `--nearest` finds that its changes are the fewest, then no motif with fewer has a chart of any
+  length, with the kept knots kept. If it finds that no recoloring will do, none has. That holds
+  whenever the time runs out. It rests on a proved check of each step of the solver's reasoning,
+  which is made on every run, and stops the program if it fails.
+- The chart that `--nearest` finds is of the drawing with exactly the changes that come with it. Each
+  gives another of the drawing's letters to a knot that's neither kept nor a dot. The changes and
+  this chart are checked on every run, and it's only tested that those checks pass.
 
 The proofs begin once the file has been read into rows of colors, and end at the chart or the clash,
 before it's printed or drawn. They don't say that the search reaches a verdict, that a clash is any
 smaller than the motif, or that the program as a whole never panics. src/plan.stet defines what it
-means to tie a motif, and src/stagger.stet what staggered rows are.
+means to tie a motif, src/stagger.stet what staggered rows are, and src/recoloring.stet which changes
+are allowed.
 
 ## What's only tested
 
@@ -95,3 +146,10 @@ means to tie a motif, and src/stagger.stet what staggered rows are.
 - That the search and the narrowing stop at the time limit, that a verdict stands if time runs out
   after it, and that plain knots are preferred.
 - That a kill, a power cut or a failing disk never leaves a chart and a preview of two bracelets.
+- That `--nearest` finds the changes when there are any, and settles ties as it should. Its answers
+  are compared with trying every recoloring, on 150 small motifs.
+- Reading `--keep`, printing the changes and saving NAME-nearest.txt. With the time running out at
+  each stage, tests make the printed changes by hand, and compare the result with the saved motif,
+  the printed steps and both pictures.
+- That a kill, a power cut or a failing disk never leaves the three files of `--nearest` showing two
+  bracelets.

@@ -68,7 +68,7 @@ flowers() {
   }'
 }
 
-# Five changes are certain on 12 strings and 16 rows. A plain run on the result gives the same chart.
+# Five changes are certain at this size, and a plain run on the result gives the same chart.
 printf '%s\n' KKKKKK KKKKK RRRRRR RRRRR RRRRRR RRRRR RRRRRR RRRRR \
   RWRRRR WWRRR WRWRRR WWRRR RWRRRR RRRRR RRYYRR RRRRR > doodle.txt
 expect_exit 0 doodle.txt --nearest --time 60s
