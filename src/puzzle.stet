@@ -5,7 +5,6 @@
 // needs its string to show, since the search is quicker when it needn't choose.
 part proofs/puzzle
 
-import arrays
 import ./color { Color }
 import ./counter { Counter, completing_is_right, held }
 import ./deadline { Deadline }
@@ -102,8 +101,10 @@ fn demand_knot(edit sat: Sat, slots: Slots, cell: Size, junction: Junction) {
   }
 
   for index in 0..slots.colors.size {
-    [in_left, in_right, out_left, out_right] =
-      arrays.map(junction.segments(), segment => slots.choice(slots.cells + segment, index))
+    in_left = slots.choice(slots.cells + junction.in_left, index)
+    in_right = slots.choice(slots.cells + junction.in_right, index)
+    out_left = slots.choice(slots.cells + junction.out_left, index)
+    out_right = slots.choice(slots.cells + junction.out_right, index)
     shown = slots.choice(cell, index)
     demand_flow(edit sat, shown, in_left, in_right, out_left, out_right)
     demand_flow(edit sat, shown, out_left, out_right, in_left, in_right)
