@@ -1,8 +1,9 @@
 # Knots for a Bracelet
 
 Draw a small colored motif, and this finds the starting order of the strings and the knots that tie
-it as a friendship bracelet. It prints the steps, and saves a knot chart and a preview of the band as
-SVG. If the motif can't be tied, it shows which knots clash, or charts the nearest motif that can be.
+it as a friendship bracelet. It prints the steps, and saves a knot chart and a preview of the band
+as SVG. If the motif can't be tied, it shows which knots clash, or charts the nearest motif that can
+be.
 
 ## Running it
 
@@ -79,9 +80,9 @@ result. A drawing that can be tied gets the usual answer.
 - If time runs out before the fewest is certain, you get the best chart so far, and the first line
   says so. If it runs out later, a tie may have gone another way, or more knots may turn back.
 
-These are generated drawings in three or four colors, mostly shapes on a background, with the default
-limit. Those that could be tied as drawn are left out. The ones that got no chart ran out of time
-before the drawing's own verdict.
+These are generated drawings in three or four colors, mostly shapes on a background, with the
+default limit. Those that could be tied as drawn are left out. The ones that got no chart ran out of
+time before the drawing's own verdict.
 
 | Strings | Rows | Drawings | Got a chart | Fewest was certain | Median changes | Most changes |
 |-|-|-|-|-|-|-|
@@ -90,13 +91,13 @@ before the drawing's own verdict.
 | 12 | 16 | 37 | 37 | 33 | 3 | 10 of 88 |
 | 16 | 20 | 33 | 32 | 25 | 3 | 17 of 150 |
 | 20 | 24 | 32 | 27 | 17 | 4 | 18 of 228 |
-| 20 | 40 | 30 | 26 | 12 | 5 | 60 of 380 |
+| 20 | 40 | 30 | 26 | 12 | 4.5 | 60 of 380 |
 | 20 | 96 | 12 | 11 | 0 | 94 | 228 of 912 |
 
 Up to 12 strings and 16 rows, all 77 that needed five changes or fewer were settled, ties included,
 in under two seconds. Beyond about a thousand knots, the best chart so far may look little like the
 drawing. Memory grows with the knots times the changes: in ten seconds, random letters took 250 MB
-on 1,900 knots, and 5 GB on 15,000.
+on 1,900 knots, and 3 to 5 GB on 15,000.
 
 ## What's proved
 
@@ -116,15 +117,15 @@ on 1,900 knots, and 5 GB on 15,000.
   length, with the kept knots kept. If it finds that no recoloring will do, none has. That holds
   whenever the time runs out. It rests on a proved check of each step of the solver's reasoning,
   which is made on every run, and stops the program if it fails.
-- The chart that `--nearest` finds is of the drawing with exactly the changes that come with it. Each
-  gives another of the drawing's letters to a knot that's neither kept nor a dot. The changes and
-  this chart are checked on every run, and it's only tested that those checks pass.
+- The chart that `--nearest` finds is of the drawing with exactly the changes that come with it.
+  Each gives another of the drawing's letters to a knot that's neither kept nor a dot. The changes
+  and this chart are checked on every run, and it's only tested that those checks pass.
 
 The proofs begin once the file has been read into rows of colors, and end at the chart or the clash,
 before it's printed or drawn. They don't say that the search reaches a verdict, that a clash is any
 smaller than the motif, or that the program as a whole never panics. src/plan.stet defines what it
-means to tie a motif, src/stagger.stet what staggered rows are, and src/recoloring.stet which changes
-are allowed.
+means to tie a motif, src/stagger.stet what staggered rows are, and src/recoloring.stet which
+changes are allowed.
 
 ## What's only tested
 
