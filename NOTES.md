@@ -1,7 +1,10 @@
 # Notes
 
 ## Open questions
-None.
+- What should `--mirror` say when a lopsided motif would take fewer changes, or is the only kind
+  that works? The ticket has no such case, and "the fewest that will do" or "no recoloring" would
+  break rule 10 there. For now it says "the fewest that keep it mirrored" or "no mirrored
+  recoloring". Telling the two apart takes one more search, which one wording for all would save.
 
 ## Rules that must always hold
 1. Each knot joins two neighboring strings, and shows the color of one that really enters it.
@@ -20,6 +23,8 @@ None.
 10. If I'm told that the changes are the fewest, or that no recoloring will do, that's true.
 11. `--nearest` leaves my drawing and its own pictures alone, and a save that fails or is stopped
     never leaves its three files showing different bracelets.
+12. With `--mirror`, a changed motif is always mirrored, even if time runs out.
+13. Without `--mirror`, a motif's answer owes nothing to mirroring, even if it's drawn mirrored.
 
 ## Other rules
 - Shorter charts are tried first, and a chart ends at the first copy of the motif that brings the
@@ -28,6 +33,11 @@ None.
   nearest motif, but not reading or drawing. If it ends once there is a verdict, the verdict stands,
   and the chart or the clash is just less tidy. Otherwise a motif always gets the same answer.
 - One change is always called the fewest, even if time runs out, since the drawing is impossible.
+- With `--mirror`, twins count as two strays if their new letter is one, as they count as two knots.
+- With `--mirror`, the search for a lopsided motif with fewer changes comes last, within the same
+  time limit. If time runs out there, the verdict is only given for mirrored motifs.
+- A drawing that isn't mirrored is refused by its row, counted as in the steps, and not by its line
+  in the file. A mistake in the file or in `--keep` is reported first.
 - If `--keep` is given more than once, all of its letters are kept.
 - A changed knot has its new letter in every copy of the motif. A letter that's lost gets no string.
 - NAME-nearest.txt has every color line of the drawing, even for a lost letter, but no comments. If
