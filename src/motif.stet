@@ -138,6 +138,27 @@ pub fn Motif.touching(self, at: Size) -> List<Cell> {
   found
 }
 
+// Only an even number of strings gives rows of two lengths, which are centered on the band.
+pub fn Motif.has_centered_rows(self) -> Bool { @strings % 2 == 0 }
+
+// Returns the index of the cell across the middle from this one. A middle cell is its own twin.
+pub fn Motif.twin(self, at: Size) -> Size {
+  require @has_centered_rows()
+
+  at + @strings / 2 - 1 - @cells[at].left
+}
+
+// Returns the first row that doesn't read the same from either end.
+pub fn Motif.first_lopsided_row(self) -> Size? {
+  require @has_centered_rows()
+
+  for at, cell in @cells {
+    if cell.color != @cells[@twin(at)].color { return cell.row }
+  }
+
+  none
+}
+
 // Writes the rows as a motif's file does.
 pub fn Motif.lines(self) -> List<Text> {
   var lines = List.filled(@rows, Text(""))
