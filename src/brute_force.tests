@@ -20,6 +20,12 @@ pub fn Drawing.at_random(edit rng: random.Rng, most_rows: Int) -> Drawing {
   Drawing { strings, colors, is_indented, rows }
 }
 
+// Copies the left half of each row over the right.
+pub fn Drawing.mirrored(self) -> Drawing {
+  rows = @rows.map(row => List.filled_by(row.size, knot => row[min(knot, row.size - 1 - knot)]))
+  Drawing { ..self, rows }
+}
+
 pub fn Drawing.motif(self) -> Motif { Motif(@strings, @is_indented, @rows) }
 
 pub fn Drawing.first_string(self, row: Int) -> Int {
@@ -70,10 +76,9 @@ pub fn Drawing.edited(self, edits: [Edit]) -> Drawing {
   drawing
 }
 
-// Returns all of the shortest lists of edits that let the drawing be tied.
-pub fn Drawing.fewest_edits(self, kept: [Color]) -> List<List<Edit>> {
+fn Drawing.single_edits(self, kept: [Color]) -> List<Edit> {
   letters = Set.of(@rows.flat_map(row => row.filter_map(knot => knot)))
-  var singles = List<Edit>(), lists: List<List<Edit>> = [[]]
+  var singles = List<Edit>()
   for row, knots in @rows {
     for knot, drawn in knots {
       if drawn is none or kept.any(color => color == drawn) { continue }
@@ -83,6 +88,13 @@ pub fn Drawing.fewest_edits(self, kept: [Color]) -> List<List<Edit>> {
     }
   }
 
+  singles
+}
+
+// Returns all of the shortest lists of edits that let the drawing be tied.
+pub fn Drawing.fewest_edits(self, kept: [Color]) -> List<List<Edit>> {
+  singles = @single_edits(kept)
+  var lists: List<List<Edit>> = [[]]
   loop {
     working = lists.filter(edits => @edited(edits).can_go_on_forever())
     if lists.is_empty() or not working.is_empty() { return working }
@@ -92,6 +104,26 @@ pub fn Drawing.fewest_edits(self, kept: [Color]) -> List<List<Edit>> {
         .map(next => edits + [next])
     )
   }
+}
+
+// The same for a mirrored drawing, where a knot changes together with its twin.
+pub fn Drawing.fewest_mirrored_edits(self, kept: [Color]) -> List<List<Edit>> {
+  var lists: List<List<Edit>> = [[]]
+  for single in @single_edits(kept) {
+    twin = Edit { ..single, knot: @rows[single.row].size - 1 - single.knot }
+    if twin.knot < single.knot { continue }
+    both = Set.of([single, twin]).keys()
+    lists += lists
+      .filter(edits => edits.all(done => (done.row, done.knot) != (single.row, single.knot)))
+      .map(edits => (edits + both).sorted())
+  }
+
+  for as_long in lists.sorted_by(edits => edits.size).chunks_by(edits => edits.size) {
+    working = as_long.filter(edits => @edited(edits).can_go_on_forever())
+    if not working.is_empty() { return working }
+  }
+
+  []
 }
 
 pub fn Drawing.is_stray(self, change: Edit) -> Bool {

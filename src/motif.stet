@@ -8,6 +8,11 @@ pub data Cell { row: Size, left: Size, color: Color? }
 
 pub spec fn Cell.place(self) -> Place { Place { row: @row, left: @left } }
 
+// The two are in one row, and one is as far from the left edge as the other is from the right.
+pub spec fn Cell.faces(self, other: Cell, strings: Int) -> Bool {
+  @row == other.row and @left == strings - 2 - other.left
+}
+
 pub type Motif {
   pub readonly strings: Size,
   pub readonly rows: Size,
@@ -140,6 +145,15 @@ pub fn Motif.touching(self, at: Size) -> List<Cell> {
 
 // Only an even number of strings gives rows of two lengths, which are centered on the band.
 pub fn Motif.has_centered_rows(self) -> Bool { @strings % 2 == 0 }
+
+// Each knot has the same color as the one across the middle of the band, or both are dots.
+pub spec fn Motif.is_mirrored(self) -> Bool {
+  @has_centered_rows() and every cell in @cells {
+    every other in @cells {
+      if cell.faces(other, @strings) { cell.color == other.color }
+    }
+  }
+}
 
 // Returns the index of the cell across the middle from this one. A middle cell is its own twin.
 pub fn Motif.twin(self, at: Size) -> Size {

@@ -21,8 +21,13 @@ spec fn Remedy.is_for(self, original: Original) -> Bool { original.becomes(@char
 
 pub type Outcome = fewest(Remedy) | best_so_far(Remedy) | hopeless | out_of_time
 
-pub fn find(untieable: Untieable, kept: ColorSet, deadline: Deadline) -> Outcome {
-  spec asked = Original { motif: untieable.motif, kept }
+pub fn find(
+  untieable: Untieable,
+  kept: ColorSet,
+  deadline: Deadline,
+  stays_mirrored: Bool = false,
+) -> Outcome {
+  spec asked = Original { motif: untieable.motif, kept, stays_mirrored }
 
   // Whatever the clock does, a chart is of the drawing with just the changes that come with it.
   claim if result is :fewest(remedy) | :best_so_far(remedy) { remedy.is_for(asked) }
@@ -35,7 +40,7 @@ pub fn find(untieable: Untieable, kept: ColorSet, deadline: Deadline) -> Outcome
     }
   }
 
-  original = Original { motif: untieable.motif, kept }
+  original = Original { motif: untieable.motif, kept, stays_mirrored }
   any_number = Goal.fewer_than(original.motif.cells.size + 1)
   (best, is_certain) = best_for(original, any_number, deadline)
   remedy = best else return if is_certain { :hopeless } else { :out_of_time }

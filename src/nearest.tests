@@ -48,6 +48,34 @@ test "the changes are those of trying every recoloring" {
   expect hopeless >= 5 and settled_by_strays >= 15 and counts.count(count => count > 1) >= 15
 }
 
+test "mirrored changes are those of trying every mirrored recoloring" {
+  set_time_limit(120s)
+  var rng = random.new(6), counts = List<Int>(), hopeless = 0, settled_by_strays = 0
+  while counts.size < 100 {
+    drawing = Drawing.at_random(edit rng, 8).mirrored()
+    if drawing.strings % 2 == 1 or drawing.strings * drawing.rows.size > 24 { continue }
+    if drawing.can_go_on_forever() { continue }
+    kept = drawing.motif().colors().filter(_ => rng.chance(0.5))
+    expected = drawing.fewest_mirrored_edits(kept)
+    untieable = verdict_on(drawing.motif())
+    match find(untieable, ColorSet.of(kept), Deadline.after(1s), stays_mirrored: true) {
+      :fewest(remedy) => {
+        expect edits_in(remedy, drawing)
+          == expected.min_by(edits => (edits.count(change => drawing.is_stray(change)), edits))
+        if expected.min() != edits_in(remedy, drawing) { settled_by_strays += 1 }
+        counts.push(remedy.changes.size)
+      }
+      :hopeless => {
+        expect expected.is_empty()
+        hopeless += 1
+      }
+      :best_so_far(_) | :out_of_time => panic("a test's clock stands still")
+    }
+  }
+
+  expect hopeless >= 5 and settled_by_strays >= 10 and counts.count(count => count > 1) >= 15
+}
+
 test "wherever the time runs out, what's said is true" {
   rows = "AA B CC D AB C DA B".words().map(row => row.char_list().map(color.from_letter))
   drawing = Drawing { strings: 4, colors: 4, is_indented: false, rows }

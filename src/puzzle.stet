@@ -44,6 +44,7 @@ pub fn Puzzle.new(original: Original, network: Network, deadline: Deadline) -> P
   var sat = Sat()
   for _ in 0..slots.size() * slots.colors.size { _ = sat.add_variable() }
   demand_colors(edit sat, slots, original)
+  if original.stays_mirrored { demand_twins_alike(edit sat, slots, original.motif) }
   for slot in 0..slots.size() {
     if deadline.has_passed() { break }
     demand_at_most_one(edit sat, slots, slot)
@@ -77,6 +78,17 @@ fn demand_colors(edit sat: Sat, slots: Slots, original: Original) {
     as_drawn = slots.has(at, drawn)
     sat.add(if original.kept.has(drawn) { [as_drawn] } else { slots.choices(at) })
     sat.prefer(as_drawn)
+  }
+}
+
+// Whatever color a cell has, its twin has too.
+fn demand_twins_alike(edit sat: Sat, slots: Slots, motif: Motif) {
+  for at in 0..slots.cells {
+    twin = motif.twin(at)
+    if twin == at { continue }
+    for index in 0..slots.colors.size {
+      sat.add([slots.choice(at, index).negated(), slots.choice(twin, index)])
+    }
   }
 }
 

@@ -4,8 +4,8 @@ import ./color_set { ColorSet }
 import ./motif { Motif }
 import ./soundness { has_no_chart }
 
-// A drawing, and the colors whose knots mustn't change.
-pub data Original { motif: Motif, kept: ColorSet }
+// A drawing, the colors whose knots mustn't change, and whether it has to stay mirrored.
+pub data Original { motif: Motif, kept: ColorSet, stays_mirrored: Bool = false }
 
 // The cell at this index takes this color.
 pub data Change { at: Size, color: Color }
@@ -20,9 +20,11 @@ pub spec fn Original.allows(self, at: Int, color: Color?) -> Bool {
 }
 
 pub spec fn Original.may_become(self, other: Motif) -> Bool {
-  other.has_layout_of(@motif) and every at in 0..other.cells.size {
-    other.color_of(at) == @motif.color_of(at) or @allows(at, other.color_of(at))
-  }
+  other.has_layout_of(@motif)
+    and (not @stays_mirrored or other.is_mirrored())
+    and every at in 0..other.cells.size {
+      other.color_of(at) == @motif.color_of(at) or @allows(at, other.color_of(at))
+    }
 }
 
 // How many of the first `end` knots are different in the other motif.
@@ -59,6 +61,7 @@ pub fn Original.possible_changes(self) -> List<Change> {
 // order.
 pub spec fn Original.becomes(self, other: Motif, changes: [Change]) -> Bool {
   other.has_layout_of(@motif)
+    and (not @stays_mirrored or other.is_mirrored())
     and (every later in 1..changes.size { changes[later - 1].at < changes[later].at })
     and (every change in changes {
       @allows(change.at, change.color) and other.color_of(change.at) == change.color
@@ -93,7 +96,9 @@ pub fn Original.changed(self, changes: [Change]) -> Motif {
     colors[change.at] = change.color
   }
 
-  @motif.with_colors(colors)
+  other = @motif.with_colors(colors)
+  if @stays_mirrored and other.first_lopsided_row() is not none { panic("twins change together") }
+  other
 }
 
 // With no changes, it's still the drawing.
