@@ -10,7 +10,7 @@ import ./color_set { ColorSet }
 import ./deadline { Deadline }
 import ./instructions
 import ./motif_file { Design }
-import ./nearest { Remedy }
+import ./nearest { Remedy, Verdict }
 import ./preview
 import ./search { Untieable }
 
@@ -100,14 +100,28 @@ fn run_nearest(
   limit: Deadline,
 ) -> Exit {
   // Only the search's own verdicts, which are proved, are reported as certain.
-  claim if succeeds and result is :impossible { nearest.find returned :hopeless }
-  claim before give_remedy(_, _, _, is_fewest) { not is_fewest or nearest.find returned :fewest(_) }
+  claim if succeeds and result is :impossible {
+    nearest.find returned :hopeless or nearest.find returned :hopeless_if_mirrored
+  }
+
+  claim before give_remedy(_, _, _, verdict) {
+    match verdict {
+      :fewest => nearest.find returned :fewest(_)
+      :fewest_if_mirrored => nearest.find returned :fewest_if_mirrored(_)
+      :best_so_far => true
+    }
+  }
 
   match nearest.find(untieable, kept, limit) {
-    :fewest(remedy) => give_remedy(options, design, remedy, is_fewest: true)
-    :best_so_far(remedy) => give_remedy(options, design, remedy, is_fewest: false)
+    :fewest(remedy) => give_remedy(options, design, remedy, :fewest)
+    :fewest_if_mirrored(remedy) => give_remedy(options, design, remedy, :fewest_if_mirrored)
+    :best_so_far(remedy) => give_remedy(options, design, remedy, :best_so_far)
     :hopeless => {
       print("Impossible: with those knots kept, no recoloring makes this motif repeat.\n")
+      :impossible
+    }
+    :hopeless_if_mirrored => {
+      print("Impossible: with those knots kept, no mirrored recoloring makes this motif repeat.\n")
       :impossible
     }
     :out_of_time => {
@@ -120,13 +134,13 @@ fn run_nearest(
   }
 }
 
-fn give_remedy(options: Options, design: Design, remedy: Remedy, is_fewest: Bool) -> Exit {
+fn give_remedy(options: Options, design: Design, remedy: Remedy, verdict: Verdict) -> Exit {
   name = "{motif_name(options.motif.text())}-nearest"
   save_motif_and_pictures(options, name, remedy.chart, design.palette) catch e {
     fail Failure { exit: :write_failed, message: "{e}" }
   }
 
-  changes = nearest.explain(design.motif, remedy, is_fewest)
+  changes = nearest.explain(design.motif, remedy, verdict)
   steps = instructions.write(remedy.chart, design.palette)
   print("{changes}\n{steps}\nSaved {name}.txt, {options.pictures(name)}\n")
   :charted

@@ -19,7 +19,20 @@ pub data Remedy { changes: List<Change>, chart: Chart }
 
 spec fn Remedy.is_for(self, original: Original) -> Bool { original.becomes(@chart.motif, @changes) }
 
-pub type Outcome = fewest(Remedy) | best_so_far(Remedy) | hopeless | out_of_time
+pub type Outcome =
+  | fewest(Remedy)
+  | fewest_if_mirrored(Remedy)  // A lopsided motif may take fewer.
+  | best_so_far(Remedy)
+  | hopeless
+  | hopeless_if_mirrored  // A lopsided motif may do.
+  | out_of_time
+
+// What can be said of the number of changes.
+pub table Verdict    | words: Str {
+  fewest             | "the fewest that will do"
+  fewest_if_mirrored | "the fewest that keep it mirrored"
+  best_so_far        | "but time ran out, so fewer may do"
+}
 
 pub fn find(
   untieable: Untieable,
@@ -28,27 +41,67 @@ pub fn find(
   stays_mirrored: Bool = false,
 ) -> Outcome {
   spec asked = Original { motif: untieable.motif, kept, stays_mirrored }
+  spec any_shape = Original { motif: untieable.motif, kept }
 
   // Whatever the clock does, a chart is of the drawing with just the changes that come with it.
-  claim if result is :fewest(remedy) | :best_so_far(remedy) { remedy.is_for(asked) }
+  claim if result is :fewest(remedy) | :fewest_if_mirrored(remedy) | :best_so_far(remedy) {
+    remedy.is_for(asked) and (not stays_mirrored or remedy.chart.motif.is_mirrored())
+  }
 
   // Nor is it ever wrong about the fewest changes, or that none will do.
-  claim if result is :fewest(remedy) { asked.needs_at_least(remedy.changes.size) }
-  claim if result is :hopeless {
-    every other: Motif {
-      if asked.may_become(other) { has_no_chart(other) }
+  claim if result is :fewest(remedy) { any_shape.needs_at_least(remedy.changes.size) }
+  claim if result is :fewest_if_mirrored(remedy) { asked.needs_at_least(remedy.changes.size) }
+  claim if result is :hopeless { any_shape.is_hopeless() }
+  claim if result is :hopeless_if_mirrored { asked.is_hopeless() }
+  claim stays_mirrored or result is not :fewest_if_mirrored(_) | :hopeless_if_mirrored
+
+  original = Original { motif: untieable.motif, kept, stays_mirrored }
+  too_many: Size = original.motif.cells.size + 1
+  (best, is_certain) = best_for(original, :fewer_than(too_many), deadline)
+  remedy = best else {
+    if not is_certain { return :out_of_time }
+    return if holds_if_lopsided(original, too_many, deadline) {
+      :hopeless
+    } else {
+      :hopeless_if_mirrored
     }
   }
 
-  original = Original { motif: untieable.motif, kept, stays_mirrored }
-  any_number = Goal.fewer_than(original.motif.cells.size + 1)
-  (best, is_certain) = best_for(original, any_number, deadline)
-  remedy = best else return if is_certain { :hopeless } else { :out_of_time }
   if not is_certain { return :best_so_far(remedy) }
 
   (winner, _) = best_for(original, :win_tie(remedy.changes), deadline)
   if winner is some(other) and other.changes.size != remedy.changes.size { panic("that's no tie") }
-  :fewest(as_a_plain_run_gives(winner else remedy, deadline))
+  settled = as_a_plain_run_gives(winner else remedy, deadline)
+  if holds_if_lopsided(original, remedy.changes.size, deadline) {
+    :fewest(settled)
+  } else {
+    :fewest_if_mirrored(settled)
+  }
+}
+
+// Returns true if it's certain that the drawing needs this many changes even if it needn't stay
+// mirrored. Unlike `best_for`, it stops at the first chart that has fewer.
+fn holds_if_lopsided(original: Original, needed: Size, deadline: Deadline) -> Bool {
+  proved require has_no_chart(original.motif), original.needs_at_least(needed)
+  claim if result {
+    Original { ..original, stays_mirrored: false }.needs_at_least(needed)
+  }
+
+  claim result or original.stays_mirrored
+
+  any_shape = Original { ..original, stays_mirrored: false }
+  proof impossible_drawing_needs_a_change(any_shape)
+  if not original.stays_mirrored or needed == 1 { return true }
+
+  var copies: Size = 0
+  while not deadline.has_passed() {
+    copies += 1
+    var looped = Puzzle(any_shape, Network.looped(original.motif, copies), deadline)
+    if looped.solve(:fewer_than(needed), deadline) is not :unsolvable { break }
+    if puzzle.is_out_of_reach(any_shape, :fewer_than(needed), copies + 1, deadline) { return true }
+  }
+
+  false
 }
 
 // Returns the best remedy that it finds for the goal, and whether it's certain that none is better.
@@ -104,10 +157,9 @@ fn as_a_plain_run_gives(remedy: Remedy, deadline: Deadline) -> Remedy {
   Remedy { ..remedy, chart }
 }
 
-pub fn explain(drawing: Motif, remedy: Remedy, is_fewest: Bool) -> Text {
+pub fn explain(drawing: Motif, remedy: Remedy, verdict: Verdict) -> Text {
   count = remedy.changes.size.with_noun("knot", "knots")
-  verdict = if is_fewest { "the fewest that will do" } else { "but time ran out, so fewer may do" }
-  var text = "Impossible as drawn. Changed {count}, {verdict}:\n"
+  var text = "Impossible as drawn. Changed {count}, {verdict.words}:\n"
   for change in remedy.changes {
     cell = drawing.cells[change.at]
     drawn = cell.color else panic("dots stay dots")

@@ -42,6 +42,7 @@ test "the changes are those of trying every recoloring" {
         hopeless += 1
       }
       :best_so_far(_) | :out_of_time => panic("a test's clock stands still")
+      :fewest_if_mirrored(_) | :hopeless_if_mirrored => panic("it needn't stay mirrored")
     }
   }
 
@@ -50,23 +51,27 @@ test "the changes are those of trying every recoloring" {
 
 test "mirrored changes are those of trying every mirrored recoloring" {
   set_time_limit(120s)
-  var rng = random.new(6), counts = List<Int>(), hopeless = 0, settled_by_strays = 0
+  var rng = random.new(6), counts = List<Int>(), hopeless = 0, settled_by_strays = 0, dearer = 0
   while counts.size < 100 {
     drawing = Drawing.at_random(edit rng, 8).mirrored()
     if drawing.strings % 2 == 1 or drawing.strings * drawing.rows.size > 24 { continue }
     if drawing.can_go_on_forever() { continue }
     kept = drawing.motif().colors().filter(_ => rng.chance(0.5))
     expected = drawing.fewest_mirrored_edits(kept)
+    least_of_any_shape = drawing.fewest_edits(kept).first()?.size
     untieable = verdict_on(drawing.motif())
-    match find(untieable, ColorSet.of(kept), Deadline.after(1s), stays_mirrored: true) {
-      :fewest(remedy) => {
+    outcome = find(untieable, ColorSet.of(kept), Deadline.after(1s), stays_mirrored: true)
+    match outcome {
+      :fewest(remedy) | :fewest_if_mirrored(remedy) => {
         expect edits_in(remedy, drawing)
           == expected.min_by(edits => (edits.count(change => drawing.is_stray(change)), edits))
+        expect (outcome is :fewest(_)) == (least_of_any_shape == remedy.changes.size)
+        if outcome is not :fewest(_) { dearer += 1 }
         if expected.min() != edits_in(remedy, drawing) { settled_by_strays += 1 }
         counts.push(remedy.changes.size)
       }
-      :hopeless => {
-        expect expected.is_empty()
+      :hopeless | :hopeless_if_mirrored => {
+        expect expected.is_empty() and (outcome is :hopeless) == (least_of_any_shape is none)
         hopeless += 1
       }
       :best_so_far(_) | :out_of_time => panic("a test's clock stands still")
@@ -74,6 +79,7 @@ test "mirrored changes are those of trying every mirrored recoloring" {
   }
 
   expect hopeless >= 5 and settled_by_strays >= 10 and counts.count(count => count > 1) >= 15
+  expect dearer >= 10
 }
 
 test "wherever the time runs out, what's said is true" {
@@ -100,7 +106,8 @@ test "wherever the time runs out, what's said is true" {
           expect fewest.has(edits_in(remedy, drawing))
           if remedy.changes == settled.changes { "settled" } else { "fewest" }
         }
-        :hopeless => panic("it has a remedy")
+        :hopeless | :hopeless_if_mirrored => panic("it has a remedy")
+        :fewest_if_mirrored(_) => panic("it needn't stay mirrored")
       })
     }
 
@@ -116,7 +123,7 @@ test "changes are counted from 1 with the dots, and lost letters are listed by t
   changes: List<Change> = [Change { at: 1, color: 17 }, Change { at: 6, color: 17 }]
   changed = Original { motif: drawing, kept: ColorSet.empty() }.changed(changes)
   :found(chart) = search.find_chart(changed, Deadline.after(1s)) else panic("it's all red")
-  expect explain(drawing, Remedy { changes, chart }, is_fewest: false) == """
+  expect explain(drawing, Remedy { changes, chart }, :best_so_far) == """
     Impossible as drawn. Changed 2 knots, but time ran out, so fewer may do:
     Row 1, knot 2: Y becomes R
     Row 4, knot 1: B becomes R

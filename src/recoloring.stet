@@ -42,6 +42,13 @@ pub spec fn Original.needs_at_least(self, changes: Int) -> Bool {
   }
 }
 
+// No motif that the drawing may become has a chart.
+pub spec fn Original.is_hopeless(self) -> Bool {
+  every other: Motif {
+    if @may_become(other) { has_no_chart(other) }
+  }
+}
+
 // Returns every change that's allowed, in reading order and then by the alphabet.
 pub fn Original.possible_changes(self) -> List<Change> {
   colors = @motif.colors().sorted()
