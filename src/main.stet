@@ -1,4 +1,4 @@
-// knots MOTIF [--out FOLDER] [--time LIMIT] [--nearest [--keep LETTERS]]
+// knots MOTIF [--out FOLDER] [--time LIMIT] [--nearest [--keep LETTERS] [--mirror]]
 import cli
 import io
 import system
@@ -9,6 +9,7 @@ import ./color { Palette }
 import ./color_set { ColorSet }
 import ./deadline { Deadline }
 import ./instructions
+import ./motif { Motif }
 import ./motif_file { Design }
 import ./nearest { Remedy, Verdict }
 import ./preview
@@ -21,7 +22,10 @@ data Options {
   time: Duration = 10s,  // how long to search
   nearest: Bool,         // if it's impossible, change the fewest knots and chart that
   keep: List<Text>,      // with --nearest, don't change the knots that have these letters
-} where nearest or keep.is_empty(), "--keep needs --nearest"
+  mirror: Bool,          // with --nearest, keep a mirrored drawing the same on both sides
+}
+  where nearest or keep.is_empty(), "--keep needs --nearest",
+    nearest or not mirror, "--mirror needs --nearest"
 
 Options is cli.Cli {
   motif as "MOTIF", out as "-o --out FOLDER", time as "-t --time LIMIT", keep as "--keep LETTERS"
@@ -58,6 +62,18 @@ fn kept_colors(keep: [Text], design: Design) -> ColorSet {
   ColorSet.of(kept)
 }
 
+fn check_mirrored(drawing: Motif) {
+  if not drawing.has_centered_rows() {
+    message = "--mirror needs rows of two lengths, but the motif's rows are equally long"
+    fail Failure { exit: :bad_input, message }
+  }
+
+  if drawing.first_lopsided_row() is some(row) {
+    message = "--mirror needs a mirrored motif, but row {row + 1} reads differently from each end"
+    fail Failure { exit: :bad_input, message }
+  }
+}
+
 fn run(options: Options) -> Exit {
   // Only the search's own verdict, which is proved, is reported as impossible.
   claim if succeeds and result is :impossible { search.find_chart returned :impossible(_) }
@@ -66,6 +82,7 @@ fn run(options: Options) -> Exit {
 
   design = read_design(options.motif)
   kept = kept_colors(options.keep, design)
+  if options.mirror { check_mirrored(design.motif) }
   limit = Deadline.after(options.time)
   match search.find_chart(design.motif, limit) {
     :found(chart) => {
@@ -112,7 +129,7 @@ fn run_nearest(
     }
   }
 
-  match nearest.find(untieable, kept, limit) {
+  match nearest.find(untieable, kept, limit, stays_mirrored: options.mirror) {
     :fewest(remedy) => give_remedy(options, design, remedy, :fewest)
     :fewest_if_mirrored(remedy) => give_remedy(options, design, remedy, :fewest_if_mirrored)
     :best_so_far(remedy) => give_remedy(options, design, remedy, :best_so_far)
