@@ -513,6 +513,7 @@ fn stage_of_remedy(stdout: Str, drawing: Str) -> Text {
 
   verdict = stdout.lines()[0].trim_prefix("Impossible as drawn. Changed {listed.size} knots, ")
   if verdict == "the fewest that will do:" { return "fewest" }
+  if verdict == "the fewest that keep it mirrored:" { return "fewest if mirrored" }
   expect verdict == "but time ran out, so fewer may do:"
   "best so far"
 }
@@ -653,6 +654,55 @@ test "--mirror works with --keep and with dots" with scenarios {
 
   flag = ". R .\n W W\nR R R\n R R\nR R R\n B B\nB R B\n R R"
   expect_printed(flag, "--mirror --nearest --keep W", steps, saved_nearest)
+}
+
+fn first_line(options: Str) -> Text { run_command("motif.txt {options}").stdout.lines()[0] }
+
+test "changes aren't called the fewest that will do if a lopsided motif takes fewer"
+    with scenarios {
+  with_motif("A A\n B\nC C\n D\nB B\n C", () => {
+    expect first_line("--nearest --keep A")
+      == "Impossible as drawn. Changed 3 knots, the fewest that will do:"
+    expect first_line("--nearest --keep A --mirror")
+      == "Impossible as drawn. Changed 4 knots, the fewest that keep it mirrored:"
+  })
+}
+
+test "--mirror only says that no recoloring will do if no lopsided one will" with scenarios {
+  with_motif("G Y Y G\n G K G\nY B B Y\n W B W", () => {
+    for (keep, kind) in [("GYKW", "mirrored recoloring"), ("GYKWB", "recoloring")] {
+      stdout = "Impossible: with those knots kept, no {kind} makes this motif repeat.\n"
+      expect run_command("motif.txt --nearest --mirror --keep {keep}")
+        == CommandResult { exit_code: 1, stdout }
+    }
+
+    expect nearest_files.all(file => read_file(file) is none)
+    expect run_command("motif.txt --nearest --keep GYKW").exit_code == 0
+  })
+}
+
+test "wherever the time runs out, the motif that --mirror saves is mirrored" with scenarios {
+  text = "A A\n B\nB B\n C\nD D\n B\n"
+  scenarios.run(main_with_ticking_clock, autostart: false, files: [("motif.txt", text)], () => {
+    var limit = 0ms, stages = List<Text>()
+    while not stages.has("fewest") {
+      result = run_command("motif.txt --nearest --mirror --keep A --time {limit}")
+      if result.exit_code == 3 {
+        stages.push(stage_of_timeout(result.stdout, limit))
+        expect nearest_files.all(file => read_file(file) is none)
+      } else {
+        expect result.exit_code == 0
+        stages.push(stage_of_remedy(result.stdout, text))
+        saved = read_file("motif-nearest.txt") else panic("not saved")
+        expect saved.lines().all(row => row.words().list() == row.words().list().reversed())
+      }
+
+      limit += 1ms * (1 + limit.ms() / 16)
+    }
+
+    stages.dedup()
+    expect stages == ["no verdict", "no chart", "best so far", "fewest if mirrored", "fewest"]
+  })
 }
 
 test "a mirrored drawing that can be tied, or has no verdict yet, gets the usual answer"

@@ -81,6 +81,12 @@ flowers 20 32 > bed.txt
 expect_exit 0 bed.txt --nearest
 [ "$(grep -c ' becomes ' out)" -lt 50 ]
 
+# The same goes with --mirror, where time runs out too, and each saved row has to read the same
+# from either end.
+expect_exit 0 bed.txt --nearest --mirror --out mirrored
+[ "$(grep -c ' becomes ' out)" -lt 50 ]
+awk '{ for (at = 1; at <= NF; at++) if ($at != $(NF + 1 - at)) exit 1 }' mirrored/bed-nearest.txt
+
 # Through a link, the drawing is the file that would be saved. It has to be left alone.
 cp "$examples/crowded.txt" linked-nearest.txt
 ln -s linked-nearest.txt linked.txt
