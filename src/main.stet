@@ -63,6 +63,8 @@ fn kept_colors(keep: [Text], design: Design) -> ColorSet {
 }
 
 fn check_mirrored(drawing: Motif) {
+  claim succeeds == drawing.is_mirrored()
+
   if not drawing.has_centered_rows() {
     message = "--mirror needs rows of two lengths, but the motif's rows are equally long"
     fail Failure { exit: :bad_input, message }
@@ -79,6 +81,7 @@ fn run(options: Options) -> Exit {
   claim if succeeds and result is :impossible { search.find_chart returned :impossible(_) }
   claim before clash.explain(_) { search.find_chart returned :impossible(_) }
   claim if not options.nearest { nearest.find never called }
+  claim before search.find_chart(drawing, _) { not options.mirror or drawing.is_mirrored() }
 
   design = read_design(options.motif)
   kept = kept_colors(options.keep, design)
@@ -127,6 +130,11 @@ fn run_nearest(
       :fewest_if_mirrored => nearest.find returned :fewest_if_mirrored(_)
       :best_so_far => true
     }
+  }
+
+  // With --mirror, whatever the verdict, the motif that's saved and printed is mirrored.
+  claim before give_remedy(_, _, remedy, _) {
+    not options.mirror or remedy.chart.motif.is_mirrored()
   }
 
   match nearest.find(untieable, kept, limit, stays_mirrored: options.mirror) {

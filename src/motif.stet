@@ -1,4 +1,6 @@
 // A motif says which color each knot of the band has to show.
+part proofs/motif
+
 import ./color { Color }
 import ./stagger { Place, is_staggered }
 
@@ -157,14 +159,18 @@ pub spec fn Motif.is_mirrored(self) -> Bool {
 
 // Returns the index of the cell across the middle from this one. A middle cell is its own twin.
 pub fn Motif.twin(self, at: Size) -> Size {
-  require @has_centered_rows()
+  require @has_centered_rows(), at < @cells.size
+  claim result < @cells.size
+  claim every index, cell in @cells { @cells[at].faces(cell, @strings) == (index == result) }
 
+  proof facing_cell_is_at(self, at, at + @strings / 2 - 1 - @cells[at].left)
   at + @strings / 2 - 1 - @cells[at].left
 }
 
 // Returns the first row that doesn't read the same from either end.
 pub fn Motif.first_lopsided_row(self) -> Size? {
   require @has_centered_rows()
+  claim (result is none) == @is_mirrored()
 
   for at, cell in @cells {
     if cell.color != @cells[@twin(at)].color { return cell.row }

@@ -83,7 +83,12 @@ fn demand_colors(edit sat: Sat, slots: Slots, original: Original) {
 
 // Whatever color a cell has, its twin has too.
 fn demand_twins_alike(edit sat: Sat, slots: Slots, motif: Motif) {
-  for at in 0..slots.cells {
+  claim sat.formula.variables == (old sat).formula.variables
+  claim every values: [Bool] {
+    if (old sat).allows(values) and slots.are_mirrored(motif, values) { sat.allows(values) }
+  }
+
+  for at in 0..motif.cells.size {
     twin = motif.twin(at)
     if twin == at { continue }
     for index in 0..slots.colors.size {

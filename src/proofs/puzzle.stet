@@ -19,6 +19,18 @@ spec fn Slots.are_colored(self, original: Original, values: [Bool]) -> Bool {
   }
 }
 
+spec fn Slots.are_mirrored(self, motif: Motif, values: [Bool]) -> Bool {
+  every at, cell in motif.cells {
+    every twin, other in motif.cells {
+      every index in 0..@colors.size {
+        if cell.faces(other, motif.strings) {
+          @is_set(at, index, values) == @is_set(twin, index, values)
+        }
+      }
+    }
+  }
+}
+
 spec fn Slots.has_at_most_one(self, slot: Int, values: [Bool]) -> Bool {
   every later in 0..@colors.size {
     every earlier in 0..later {
@@ -43,6 +55,7 @@ spec fn Slots.make_a_knot(self, cell: Int, junction: Junction, values: [Bool]) -
 // All that a new puzzle demands.
 spec fn Slots.obey(self, original: Original, network: Network, values: [Bool]) -> Bool {
   @are_colored(original, values)
+    and (not original.stays_mirrored or @are_mirrored(original.motif, values))
     and (every slot in 0..@cells + @segments { @has_at_most_one(slot, values) })
     and every step, junction in network.junctions {
       @make_a_knot(step % original.motif.cells.size, junction, values)
@@ -168,6 +181,18 @@ proof fn chart_colors_the_cells(
   }
 }
 
+proof fn chart_colors_twins_alike(
+  slots: Slots,
+  motif: Motif,
+  other: Motif,
+  plan: Plan,
+  values: [Bool],
+) {
+  require slots.cells == motif.cells.size, other.has_layout_of(motif), other.is_mirrored()
+  require slots.describe(other, plan, values)
+  claim slots.are_mirrored(motif, values)
+}
+
 proof fn chart_obeys(
   slots: Slots,
   original: Original,
@@ -183,6 +208,10 @@ proof fn chart_obeys(
   claim slots.obey(original, band, values)
 
   chart_colors_the_cells(slots, original, band, other, plan, values)
+  if original.stays_mirrored {
+    chart_colors_twins_alike(slots, original.motif, other, plan, values)
+  }
+
   prove every step, junction in band.junctions {
     slots.make_a_knot(step % original.motif.cells.size, junction, values)
   } by {
