@@ -181,18 +181,6 @@ proof fn chart_colors_the_cells(
   }
 }
 
-proof fn chart_colors_twins_alike(
-  slots: Slots,
-  motif: Motif,
-  other: Motif,
-  plan: Plan,
-  values: [Bool],
-) {
-  require slots.cells == motif.cells.size, other.has_layout_of(motif), other.is_mirrored()
-  require slots.describe(other, plan, values)
-  claim slots.are_mirrored(motif, values)
-}
-
 proof fn chart_obeys(
   slots: Slots,
   original: Original,
@@ -208,10 +196,6 @@ proof fn chart_obeys(
   claim slots.obey(original, band, values)
 
   chart_colors_the_cells(slots, original, band, other, plan, values)
-  if original.stays_mirrored {
-    chart_colors_twins_alike(slots, original.motif, other, plan, values)
-  }
-
   prove every step, junction in band.junctions {
     slots.make_a_knot(step % original.motif.cells.size, junction, values)
   } by {
