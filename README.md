@@ -11,9 +11,10 @@ be.
     tmp/main examples/hearts.txt --out tmp/pictures
     tmp/main examples/crowded.txt --time 30s
     tmp/main examples/crowded.txt --nearest --keep B --out tmp/pictures
+    tmp/main examples/crowded.txt --nearest --mirror --out tmp/pictures
 
 The first run saves hearts-chart.svg and hearts-preview.svg, in the current folder if there's no
-`--out`. The second motif is impossible, and the third run changes it until it isn't. All of the
+`--out`. The second motif is impossible, and the last two runs change it until it isn't. All of the
 searching stops after `--time`, which is 10s by default.
 
 A motif or a folder that's reached through a link may be refused, with "access is denied". Its real
@@ -22,7 +23,7 @@ path works.
 | Exit code | Meaning |
 |-|-|
 | 0 | It found a chart. |
-| 1 | The motif is impossible, with a chart of any length. With `--nearest`, so is every recoloring. |
+| 1 | The motif is impossible, with a chart of any length. With `--nearest`, so is each allowed recoloring. |
 | 2 | The motif or the command line has a mistake. |
 | 3 | Time ran out. The motif, or with `--nearest` a near one, may or may not have a chart. |
 | 4 | The output couldn't be written. |
@@ -99,6 +100,30 @@ in under two seconds. Beyond about a thousand knots, the best chart so far may l
 drawing. Memory grows with the knots times the changes: in ten seconds, random letters took 250 MB
 on 1,900 knots, and 3 to 5 GB on 15,000.
 
+## Keeping a drawing mirrored
+
+`--nearest` often changes one side of a heart or a face alone. With `--mirror` as well, the changed
+motif is mirrored too, even if time runs out.
+
+    Impossible as drawn. Changed 2 knots, the fewest that will do:
+    Row 3, knot 2: B becomes R
+    Row 3, knot 3: B becomes R
+
+- A motif is mirrored if its rows have two lengths, and each reads the same from either end, dots
+  included and in either case. `--mirror` refuses any other drawing, even one that can be tied, and
+  says that its rows are equally long or gives the first that's lopsided. It needs `--nearest`.
+- A knot changes together with its twin across the middle, to the same letter, and they count as
+  two. A middle knot is its own twin. The starting order and the knots needn't be mirrored.
+- The choice among mirrored motifs follows the rules above. `--keep`, `--out` and `--time` work as
+  usual, and the same three files are saved.
+- If a lopsided motif takes fewer changes, the first line says "the fewest that keep it mirrored".
+  If only a lopsided one will do, it says that "no mirrored recoloring" does, and exits with 1. It
+  also uses those words if time runs out before a lopsided one has been ruled out.
+
+Up to 12 strings and 16 rows, it takes about as long as `--nearest` does alone. On generated
+drawings of up to 912 knots, it got a chart whenever `--nearest` did, though on long ones the best
+so far can have twice the changes. On 1,900 knots, 10 of 12 got no chart in the default time.
+
 ## What's proved
 
 - If it says that a motif is impossible, then no starting order and no knots tie it and bring the
@@ -120,6 +145,12 @@ on 1,900 knots, and 3 to 5 GB on 15,000.
 - The chart that `--nearest` finds is of the drawing with exactly the changes that come with it.
   Each gives another of the drawing's letters to a knot that's neither kept nor a dot. The changes
   and this chart are checked on every run, and it's only tested that those checks pass.
+- With `--mirror`, the changed motif is mirrored, whenever the time runs out. That too is checked on
+  every run, and it's only tested that the check passes. The test of a drawing for `--mirror` passes
+  just those that are mirrored, and comes before any search.
+- If `--mirror` finds that its changes are the fewest that keep it mirrored, or that no mirrored
+  recoloring will do, that's true of every mirrored motif, with the kept knots kept. If it finds
+  that they're the fewest outright, or that no recoloring will do, that's true of lopsided ones too.
 
 The proofs begin once the file has been read into rows of colors, and end at the chart or the clash,
 before it's printed or drawn. They don't say that the search reaches a verdict, that a clash is any
@@ -149,6 +180,8 @@ changes are allowed.
 - That a kill, a power cut or a failing disk never leaves a chart and a preview of two bracelets.
 - That `--nearest` finds the changes when there are any, and settles ties as it should. Its answers
   are compared with trying every recoloring, on 150 small motifs.
+- The same for `--mirror`, on 100 small motifs, and that its verdict is only limited to mirrored
+  motifs if a lopsided one does better or time runs out. Also its messages, and the row they give.
 - Reading `--keep`, printing the changes and saving NAME-nearest.txt. With the time running out at
   each stage, tests make the printed changes by hand, and compare the result with the saved motif,
   the printed steps and both pictures.
