@@ -126,37 +126,38 @@ so far can have twice the changes. On 1,900 knots, 10 of 12 got no chart in the 
 
 ## What's proved
 
-- If it says that a motif is impossible, then no starting order and no knots tie it and bring the
-  colors back, however long the chart. That holds whenever the time runs out, so running out of time
-  is never mistaken for it.
-- The knots that it picks as a clash are the motif's own, and are impossible by themselves, however
-  early the narrowing stops.
-- In every chart, each knot shows the color that was drawn, on one of the two strings that really
-  enter it, and the colors are back in their starting order at the end of a copy of the motif.
-- Whatever the search finds is such a chart, both before and after its knots are made plainer, and
-  wherever the time runs out. The chart is also checked on every run, and that check can't fail.
-- A motif's knots lie in staggered rows, with each pair of a row knotted exactly once and in the
-  color that its row gives it. A chart's knots fill its rows in the same way, with each copy of the
-  motif directly below the last.
-- If `--nearest` finds that its changes are the fewest, then no motif with fewer has a chart of any
-  length, with the kept knots kept. If it finds that no recoloring will do, none has. That holds
-  whenever the time runs out. It rests on a proved check of each step of the solver's reasoning,
-  which is made on every run, and stops the program if it fails.
-- The chart that `--nearest` finds is of the drawing with exactly the changes that come with it.
-  Each gives another of the drawing's letters to a knot that's neither kept nor a dot. The changes
-  and this chart are checked on every run, and it's only tested that those checks pass.
-- With `--mirror`, the changed motif is mirrored, whenever the time runs out. That too is checked on
-  every run, and it's only tested that the check passes. The test of a drawing for `--mirror` passes
-  just those that are mirrored, and comes before any search.
-- If `--mirror` finds that its changes are the fewest that keep it mirrored, or that no mirrored
-  recoloring will do, that's true of every mirrored motif, with the kept knots kept. If it finds
-  that they're the fewest outright, or that no recoloring will do, that's true of lopsided ones too.
+These hold no matter when the time runs out.
 
-The proofs begin once the file has been read into rows of colors, and end at the chart or the clash,
-before it's printed or drawn. They don't say that the search reaches a verdict, that a clash is any
-smaller than the motif, or that the program as a whole never panics. src/plan.stet defines what it
-means to tie a motif, src/stagger.stet what staggered rows are, and src/recoloring.stet which
-changes are allowed.
+- If a motif is found impossible, no starting order and no knots tie it and bring the colors back,
+  however long the chart. Running out of time is never mistaken for that.
+- The knots of a clash are the motif's own, and are impossible by themselves.
+- In every chart, each knot shows the color that was drawn, on one of the two strings that really
+  enter it. The colors are back in their starting order at the end of a copy of the motif.
+- Without `--nearest`, whatever the search finds is such a chart, even after its knots are made
+  plainer.
+- The knots of a motif and of its chart lie in staggered rows, with no gap and no overlap. Each copy
+  of the motif starts directly below the last.
+- A chart from `--nearest` is of the drawing with exactly the changes that come with it. Each gives
+  another of the drawing's letters to a knot that's neither kept nor a dot.
+- If `--nearest` finds that its changes are the fewest, no fewer changes of that kind give a chart
+  of any length. If it finds that no recoloring will do, no number of them does. Turning a knot into
+  a dot isn't one of those changes.
+- `--mirror` accepts every mirrored drawing, and refuses any other before it searches. The changed
+  motif is mirrored too.
+- With `--mirror`, "the fewest that keep it mirrored" and "no mirrored recoloring" are true of all
+  mirrored motifs. "The fewest that will do" and "no recoloring" are true of lopsided ones too.
+
+The rules for `--nearest` and `--mirror` rest on checks that are made on every run: of the changes,
+the mirroring, the chart and each step of the solver's reasoning. It's proved that a wrong answer
+can't get past them. A failed check stops the program, and it's only tested that none fails.
+
+The proofs begin once the file and the options have been read. They end at the verdict and its chart
+or clash, before anything is printed, drawn or saved. They don't say that the search reaches a
+verdict, that a tie goes the right way, that a clash is any smaller than the motif, or that the
+program never crashes.
+
+src/plan.stet defines what it means to tie a motif, src/stagger.stet what staggered rows are, and
+src/recoloring.stet which changes are allowed.
 
 ## What's only tested
 
