@@ -68,3 +68,67 @@ These look deliberate, but could hurt a user.
    once into one folder, 40 of 300 tries left one's chart beside the other's preview.
 5. **`--nearest` can end with no chart on a very long drawing.** Random letters on 15,000 knots got
    none in 60 s, though changing every knot to one letter always works.
+
+## 2027-01-07, second review, at bfaee62
+
+I found one bug, and no wrong chart, verdict or tie. The code is as it was in the review above, so
+both of its bugs are still open.
+
+### What I tried
+- 20,000 random motifs of 7 to 10 strings, with `--nearest`, `--keep` and `--mirror`, against a
+  separate brute force. That covered the changes, ties and "fewest" wording of 2,900 that took one
+  to four changes. For 450 that no recoloring would mend, it tried up to three changes.
+- 7,200 drawings that can be tied, spaced out with plain rows and pasted two or four times.
+- 5,000 spots, shapes, borders, names and rainbows, for their times, and about 400 of them with
+  `--nearest`. A plain run on the saved motif gave the same pictures whenever time hadn't run out.
+- Four `--nearest` runs with `--time 240s`. None panicked or took over 150 MB.
+- Both pictures in a browser, CSS color forms, UTF-16, and the order and spelling of the options.
+- Outputs that are links, hard links or folders, and names that are too long. I couldn't try
+  write-protected files, since I ran as root.
+
+### Bug 3: a three-color drawing that can be tied takes three minutes to get its chart
+This has 12 strings and no dots. Add 24 more rows of plain W below it, for 40 in all.
+
+    W W W W W W
+     W W W W W
+    W W Y Y W W
+     W B W B W
+    W W W W W W
+     W W W W W
+    W W W W W W
+     W W W W W
+    W W W W W W
+     W W W W W
+    W W W W W W
+     W W W W W
+    W W W W W W
+     B W W W B
+    W W B B W W
+     W W W W W
+
+- **Right answer:** a chart, within seconds. Trying all 3^12 orders of the strings shows in 0.04 s
+  that there is one, and without the added rows the program finds one in 0.1 s.
+- **What it did:** "Out of time" and exit 3 at the default limit, with or without `--nearest`. With
+  `--time 240s` it found a chart of two copies after 179 s. With 16 rows added it took 82 s, and
+  with 8 it took 15 s.
+- **How often:** 8 of the 7,200 drawings had a chart but ran out of the default time, and took 16 s
+  to 117 s. The other seven have 16 strings.
+- It may be akin to bug 1, but there every drawing was impossible. Here the child's drawing is
+  fine, so a cure that only speeds up "Impossible" would miss it.
+
+### More on bugs 1 and 2
+- **Bug 1 reaches down to 6 strings.** Draw 32 rows of W, with 3 and 2 knots in turn, and make the
+  middle knot of rows 1, 9, 17 and 25 R, O, Y and G. It's impossible, but runs out of the default
+  time.
+- **Bug 2 doesn't need `--nearest`.** If c.txt is a link to a drawing named c-chart.svg, a plain run
+  saves the chart over it, and exits with 0.
+
+### For the owner to decide
+These look deliberate, but could hurt a user.
+1. **"Try --keep" can lead in a circle.** Draw 10 rows of W, with 3 and 2 knots in turn, and make
+   the middle knot of rows 3, 5, 7 and 9 R, G, B and Y. `--nearest` says "Try --keep R". With
+   `--keep R` it says "Try --keep G", and with `--keep G`, "Try --keep R" again. The advice leaves
+   out the letters that are already kept. Of 68 drawings that lost a letter, 17 went in a circle.
+2. **Drawings named heart.1 and heart.2 share their pictures.** Whatever follows the last dot is
+   dropped, so the second run replaces heart-chart.svg and heart-preview.svg without a warning. The
+   same goes for "Mr. Smith" and "Mr. Jones".
