@@ -1,0 +1,70 @@
+// Decides a narrow motif by tying it from every order of the strings at once, copy after copy.
+//
+// Each copy leaves some of the orders that the one before did. If they run out, there's no chart.
+// If a copy leaves them all, each can be reached from another, so some of them form a loop.
+import ./color { Color }
+import ./deadline { Deadline }
+import ./motif { Motif }
+import ./orders { Orders }
+
+// This bounds both the time and the memory for one copy, which is 32 MB. It's enough for 40 rows of
+// 8 strings in five colors, 10 in four or 12 in three.
+const most_rows_per_copy = 1 << 18
+
+pub fn can_take(motif: Motif) -> Bool {
+  orders.rows_needed(motif.strings, string_colors(motif).size) is some(rows)
+    and rows * motif.cells.size <= most_rows_per_copy
+}
+
+// If every cell is free, any one color will do.
+fn string_colors(motif: Motif) -> List<Color> {
+  used = motif.colors()
+  if used.is_empty() { [0] } else { used }
+}
+
+pub type Answer = lasting(Orders) | gone_after(Size) | undecided
+
+// Ties copies until the orders run out or stop changing, but no more than `most_copies`.
+pub fn sift(motif: Motif, deadline: Deadline, most_copies: Size? = none) -> Answer {
+  require can_take(motif)
+
+  var left = Orders.all(motif.strings, string_colors(motif)), copies: Size = 0
+  while copies != most_copies and not deadline.has_passed() {
+    before = copy left
+    for cell in motif.cells { left = left.after(cell) }
+    copies += 1
+    if left.first() is none { return :gone_after(copies) }
+    if left == before { return :lasting(left) }
+  }
+
+  :undecided
+}
+
+// A coloring of the motif's looped network of this many copies.
+pub data Loop { copies: Size, coloring: List<Color> }
+
+// Unties copy after copy until an order comes up again. Returns none if time runs out.
+pub fn find_loop(motif: Motif, lasting: Orders, deadline: Deadline) -> Loop? {
+  var before_knots: List<Orders> = [lasting]
+  for step, cell in motif.cells { before_knots.push(before_knots[step].after(cell)) }
+
+  var order = lasting.first() else panic("some orders last")
+  var seen = Map<List<Color>, Size>(), segments = List<Color>()
+  while not deadline.has_passed() {
+    if seen.get(order) is some(first) {
+      copies = Size((segments.size - first) / (2 * motif.cells.size))
+      return Loop { copies, coloring: order + segments[first..].reversed() }
+    }
+
+    seen[order] = segments.size
+    for step, cell in reverse motif.cells {
+      segments.extend([order[cell.left + 1], order[cell.left]])
+
+      // Sorting wherever there's a choice draws the walk into a short loop.
+      if order[cell.left] > order[cell.left + 1] { order.swap(cell.left, cell.left + 1) }
+      if not before_knots[step].has(order) { order.swap(cell.left, cell.left + 1) }
+    }
+  }
+
+  none
+}
