@@ -72,5 +72,5 @@ pub simd fn Orders.after(self, cell: Cell) -> Orders {
     }
   }
 
-  Orders { ..self, rows }
+  Orders { ..copy self, rows }
 }

@@ -4,13 +4,17 @@
 // length settles nothing. But each length has a second question, whether that many copies can be
 // tied at all, and a no to that one rules out every chart. There are only so many string orders,
 // so a band that can go on for long enough has to repeat one. Given time, one side always wins.
+//
+// Plain stretches can make that take minutes, so a narrow motif goes to the sieve if it's slow.
 import ./chart { Chart }
 import ./closing { colored_loop_is_a_chart }
 import ./color { Color }
 import ./deadline { Deadline }
 import ./motif { Motif }
 import ./network { Network }
+import ./patience { Patience }
 import ./plan { Plan, follows, repeats }
+import ./sieve
 import ./simplify
 import ./solver { Solver }
 import ./soundness { has_no_chart, uncolorable_band_has_no_chart }
@@ -28,8 +32,8 @@ pub type Untieable { pub readonly motif: Motif, pub readonly copies: Size }
 pub fn Untieable.try_to_show(motif: Motif, copies: Size, deadline: Deadline) -> Untieable? {
   claim if result is some(untieable) { untieable.motif == motif }
 
-  var solver = Solver(Network.loose(motif, copies))
-  if solver.run(first_attempts, deadline) is :uncolorable {
+  var solver = Solver(Network.loose(motif, copies)), patience = Patience.endless()
+  if solver.run(first_attempts, edit patience, deadline) is :uncolorable {
     proof uncolorable_band_has_no_chart(solver.network, motif)
     Untieable { motif, copies }
   } else {
@@ -37,33 +41,38 @@ pub fn Untieable.try_to_show(motif: Motif, copies: Size, deadline: Deadline) -> 
   }
 }
 
-// Each round adds one more length, and gives the shorter ones that are still open more effort.
 pub fn find_chart(motif: Motif, deadline: Deadline) -> Outcome {
   // Whatever the clock does, a verdict is right, and is about this motif.
   claim if result is :found(chart) { chart.motif == motif }
   claim if result is :impossible(untieable) { untieable.motif == motif and has_no_chart(motif) }
+
+  var patience = Patience.with_motif(motif)
+  ask_each_length(motif, edit patience, deadline)
+}
+
+// Each round adds one more length, and gives the shorter ones that are still open more effort.
+fn ask_each_length(motif: Motif, edit patience: Patience, deadline: Deadline) -> Outcome {
+  claim if result is :found(chart) { chart.motif == motif }
+  claim if result is :impossible(untieable) { untieable.motif == motif }
 
   var loops = List<Question>(), bands = List<Question>(), copies: Size = 0
   while not deadline.has_passed() {
     invariant every question in loops { question.solver.network.is_loop_of(motif) }
     invariant every question in bands { question.solver.network.is_band_of(motif) }
 
+    if patience.has_run_out() { return ask_sieve(motif, deadline) }
     copies += 1
     loops.push(Question { copies, solver: Solver(Network.looped(motif, copies)) })
     for edit question in loops {
-      if question.ask(deadline) is :colored(coloring) {
-        network = question.solver.network
-        simplest = simplify.prefer_plain_knots(network, coloring, deadline)
-        plan = network.plan(motif, simplest)
-        proof colored_loop_is_a_chart(network, motif, simplest, plan)
-        return :found(shortest_chart(motif, plan))
+      if question.ask(edit patience, deadline) is :colored(coloring) {
+        return :found(tidy_chart(motif, question.solver.network, coloring, deadline))
       }
     }
 
     // The band has a copy more than the loop, so that it takes in the seam.
     bands.push(Question { copies: copies + 1, solver: Solver(Network.loose(motif, copies + 1)) })
     for edit question in bands {
-      if question.ask(deadline) is :uncolorable {
+      if question.ask(edit patience, deadline) is :uncolorable {
         proof uncolorable_band_has_no_chart(question.solver.network, motif)
         return :impossible(Untieable { motif, copies: question.copies })
       }
@@ -76,6 +85,39 @@ pub fn find_chart(motif: Motif, deadline: Deadline) -> Outcome {
   :out_of_time
 }
 
+fn ask_sieve(motif: Motif, deadline: Deadline) -> Outcome {
+  claim if result is :found(chart) { chart.motif == motif }
+  claim if result is :impossible(untieable) { untieable.motif == motif }
+
+  match sieve.sift(motif, deadline) {
+    :gone_after(copies) => :impossible(Untieable { motif, copies })
+    :lasting(orders) => {
+      found = sieve.find_loop(motif, orders, deadline) else return :out_of_time
+
+      // The sieve's loop isn't proved, so the solver goes over it.
+      var solver = Solver(Network.looped(motif, found.copies)), patience = Patience.endless()
+      solver.start_from(found.coloring)
+      :colored(coloring) = solver.run(1, edit patience, deadline) else {
+        if not deadline.has_passed() { panic("the sieve's loop doesn't fit") }
+        return :out_of_time
+      }
+
+      :found(tidy_chart(motif, solver.network, coloring, deadline))
+    }
+    :undecided => :out_of_time
+  }
+}
+
+fn tidy_chart(motif: Motif, network: Network, coloring: [Color], deadline: Deadline) -> Chart {
+  proved require network.is_loop_of(motif), network.is_colored_by(coloring)
+  claim result.motif == motif
+
+  simplest = simplify.prefer_plain_knots(network, coloring, deadline)
+  plan = network.plan(motif, simplest)
+  proof colored_loop_is_a_chart(network, motif, simplest, plan)
+  shortest_chart(motif, plan)
+}
+
 // Whether a network of this many copies can be colored.
 type Question {
   copies: Size,
@@ -84,14 +126,14 @@ type Question {
   is_open: Bool = true,
 }
 
-fn Question.ask(edit self, deadline: Deadline) -> solver.Answer {
+fn Question.ask(edit self, edit patience: Patience, deadline: Deadline) -> solver.Answer {
   claim @solver.network == old @solver.network
   claim if result is :colored(coloring) { @solver.network.is_colored_by(coloring) }
   claim if result is :uncolorable {
     every coloring: [Color] { not @solver.network.accepts(coloring) }
   }
 
-  answer = @solver.run(@attempts, deadline)
+  answer = @solver.run(@attempts, edit patience, deadline)
   @attempts *= 2
   @is_open = answer is :undecided
   answer

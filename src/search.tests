@@ -71,3 +71,31 @@ test "finds a chart for a wide band that was tied at random" {
   expect find_chart(Motif(16, false, rows), Deadline.after(1s)) is :found(chart)
     and chart.copies() == 1
 }
+
+test "wherever the solver's patience runs out, the verdict is that of trying every order" {
+  var rng = random.new(7), found_by_sieve = 0, impossible_by_sieve = 0
+  for _ in 0..400 {
+    drawing = Drawing.at_random(edit rng, 8)
+    var patience = Patience { work_left: rng.below(2000) }
+    outcome = ask_each_length(drawing.motif(), edit patience, Deadline.after(1s))
+    if drawing.can_go_on_forever() {
+      expect outcome is :found(chart) and chart.motif == drawing.motif()
+      found_by_sieve += Int(patience.has_run_out())
+    } else {
+      expect outcome is :impossible(_)
+      impossible_by_sieve += Int(patience.has_run_out())
+    }
+  }
+
+  expect found_by_sieve > 30 and impossible_by_sieve > 30
+}
+
+test "wherever the time runs out, the sieve gives no verdict or the right one" {
+  (rows, has_chart) = each((needs_two_copies, true), (fails_only_later, false))
+  drawn = motif_file.parse(rows).motif
+  with Clock = TickingClock { time: Clock.monotonic() } {
+    var limit = 0ms
+    while ask_sieve(drawn, Deadline.after(limit)) is :out_of_time { limit += 1ms }
+    expect limit > 3ms and (ask_sieve(drawn, Deadline.after(limit)) is :found(_)) == has_chart
+  }
+}

@@ -6,6 +6,7 @@ import ./color { Color }
 import ./color_set { ColorSet }
 import ./deadline { Deadline }
 import ./network { Junction, Network }
+import ./patience { Patience }
 
 // An attempt's allowance of dead ends is this, times 1, 2, 1, 4, 1, 2, 1, 8 and so on. The
 // allowances grow without end, so in time one attempt gets to finish.
@@ -13,6 +14,9 @@ const dead_ends_per_attempt = 50
 
 // Each dead end counts for this much more than the one before, so that old ones fade.
 const blame_growth = 1.01
+
+// Following up a change takes about as long as looking at this many segments for a guess.
+const work_per_change = 40
 
 pub type Answer = colored(List<Color>) | uncolorable | undecided
 
@@ -40,7 +44,12 @@ pub fn Solver.start_from(edit self, coloring: [Color]) {
 }
 
 // Makes up to this many more attempts.
-pub fn Solver.run(edit self, attempts: Size, deadline: Deadline) -> Answer {
+pub fn Solver.run(
+  edit self,
+  attempts: Size,
+  edit patience: Patience,
+  deadline: Deadline,
+) -> Answer {
   claim @network == old @network
   claim if result is :colored(coloring) { @network.is_colored_by(coloring) }
   claim if result is :uncolorable {
@@ -48,17 +57,23 @@ pub fn Solver.run(edit self, attempts: Size, deadline: Deadline) -> Answer {
   }
 
   for _ in 0..attempts {
-    if deadline.has_passed() { break }
+    if patience.has_run_out() or deadline.has_passed() { break }
     @attempts += 1
     allowance = dead_ends_per_attempt << @attempts.trailing_zeros()
-    answer = attempt(@network, edit @guide, allowance, deadline)
+    answer = attempt(@network, edit @guide, allowance, edit patience, deadline)
     if answer is not :undecided { return answer }
   }
 
   :undecided
 }
 
-fn attempt(network: Network, edit guide: Guide, allowance: Int, deadline: Deadline) -> Answer {
+fn attempt(
+  network: Network,
+  edit guide: Guide,
+  allowance: Int,
+  edit patience: Patience,
+  deadline: Deadline,
+) -> Answer {
   proved require lists_junctions(guide.touching, network)
   claim guide.touching == old guide.touching
   claim if result is :colored(coloring) { network.is_colored_by(coloring) }
@@ -67,6 +82,7 @@ fn attempt(network: Network, edit guide: Guide, allowance: Int, deadline: Deadli
   }
 
   var candidates = Candidates(network)
+  patience.spend(work_per_change * network.junctions.size)
   for step, junction in network.junctions {
     invariant every done in 0..step { candidates.watches(network.junctions[done], 0) }
     invariant every other in network.junctions {
@@ -81,7 +97,7 @@ fn attempt(network: Network, edit guide: Guide, allowance: Int, deadline: Deadli
   }
 
   var unseen: Size = 0, dead_ends = 0  // `unseen` is the first change that hasn't been followed up.
-  while dead_ends < allowance and not deadline.has_passed() {
+  while dead_ends < allowance and not patience.has_run_out() and not deadline.has_passed() {
     invariant every junction in network.junctions {
       candidates.watches(junction, unseen)
         and can_go_back(junction, candidates.sets, candidates.trail)
@@ -91,11 +107,14 @@ fn attempt(network: Network, edit guide: Guide, allowance: Int, deadline: Deadli
       if network.accepts(coloring) { candidates.keeps(coloring) }
     }
 
-    if follow_up(network, guide.touching, edit candidates, unseen) is some(stuck) {
+    dead_end = follow_up(network, guide.touching, edit candidates, unseen)
+    patience.spend(work_per_change * (candidates.trail.size - unseen))
+    if dead_end is some(stuck) {
       if not candidates.backtrack() { return :uncolorable }
       guide.blame(stuck)
       dead_ends += 1
     } else {
+      patience.spend(network.segments)
       (segment, color) = guide.next_guess(network, candidates.sets)
         else return :colored(remaining_colors(candidates.sets))
 
