@@ -2,6 +2,7 @@
 import ./deadline { Deadline }
 import ./instructions
 import ./motif { Cell, Motif }
+import ./patience { Patience }
 import ./search { Untieable }
 
 // Each cell of `part` is as it is in `whole`, or else is free.
@@ -19,23 +20,29 @@ spec fn is_part_of(part: Motif, whole: Motif) -> Bool {
 pub fn narrow(untieable: Untieable, deadline: Deadline) -> Untieable {
   claim is_part_of(result.motif, untieable.motif)
 
-  var clash = copy untieable
-  free_needless_cells(edit clash, 0, untieable.motif.cells.size, deadline)
+  var clash = copy untieable, patience = untieable.patience
+  free_needless_cells(edit clash, 0, untieable.motif.cells.size, edit patience, deadline)
   clash
 }
 
 // Tries freeing all of these cells, or failing that, each half.
-fn free_needless_cells(edit clash: Untieable, from: Int, to: Int, deadline: Deadline) {
+fn free_needless_cells(
+  edit clash: Untieable,
+  from: Int,
+  to: Int,
+  edit patience: Patience,
+  deadline: Deadline,
+) {
   claim is_part_of(clash.motif, old clash.motif)
 
   if deadline.has_passed() { return }
   freer = clash.motif.with_free_cells(from, to)
-  if Untieable.try_to_show(freer, clash.copies, deadline) is some(smaller) {
+  if Untieable.try_to_show(freer, clash.copies, edit patience, deadline) is some(smaller) {
     clash = smaller
   } else if to - from > 1 {
     middle = (from + to) / 2
-    free_needless_cells(edit clash, from, middle, deadline)
-    free_needless_cells(edit clash, middle, to, deadline)
+    free_needless_cells(edit clash, from, middle, edit patience, deadline)
+    free_needless_cells(edit clash, middle, to, edit patience, deadline)
   }
 }
 

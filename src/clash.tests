@@ -98,6 +98,19 @@ test "a printed clash lies over the motif, is impossible, and needs each of its 
   expect freed > 40 and long > 10
 }
 
+test "wherever the solver's patience runs out, the sieve narrows to the same clash" {
+  var rng = random.new(8), by_sieve = 0
+  for drawing in impossible_drawings(60) {
+    untieable = verdict_on(drawing)
+    var clash = copy untieable, patience = Patience { work_left: rng.below(1 << rng.below(18)) }
+    free_needless_cells(edit clash, 0, clash.motif.cells.size, edit patience, Deadline.after(1s))
+    expect clash.motif == narrow(untieable, Deadline.after(1s)).motif
+    by_sieve += Int(patience.has_run_out())
+  }
+
+  expect by_sieve > 30
+}
+
 // Narrowing makes a short search of one length. With one more dot, the first clash is still
 // impossible but only over more copies, and the second takes a longer search to show it.
 test "a clash that keeps a needless knot is still a clash" {

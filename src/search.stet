@@ -24,21 +24,36 @@ const first_attempts = 32
 
 pub type Outcome = found(Chart) | impossible(Untieable) | out_of_time
 
-// A motif that has no chart, since not even this many copies of it can be tied in a row.
-pub type Untieable { pub readonly motif: Motif, pub readonly copies: Size }
+// A motif that has no chart, since not even this many copies of it can be tied in a row. `patience`
+// is what was left once that had been shown.
+pub type Untieable {
+  pub readonly motif: Motif,
+  pub readonly copies: Size,
+  pub readonly patience: Patience,
+}
   claim has_no_chart(@motif)
 
 // Makes a short search of one length. Returns none if that doesn't show the motif to be untieable.
-pub fn Untieable.try_to_show(motif: Motif, copies: Size, deadline: Deadline) -> Untieable? {
+pub fn Untieable.try_to_show(
+  motif: Motif,
+  copies: Size,
+  edit patience: Patience,
+  deadline: Deadline,
+) -> Untieable? {
   claim if result is some(untieable) { untieable.motif == motif }
 
-  var solver = Solver(Network.loose(motif, copies)), patience = Patience.endless()
-  if solver.run(first_attempts, edit patience, deadline) is :uncolorable {
-    proof uncolorable_band_has_no_chart(solver.network, motif)
-    Untieable { motif, copies }
-  } else {
-    none
+  var solver = Solver(Network.loose(motif, copies))
+  match solver.run(first_attempts, edit patience, deadline) {
+    :uncolorable => {
+      proof uncolorable_band_has_no_chart(solver.network, motif)
+    }
+    :undecided if patience.has_run_out() => {
+      if sieve.sift(motif, deadline, most_copies: copies) is not :gone_after(_) { return none }
+    }
+    :undecided | :colored(_) => return none
   }
+
+  Untieable { motif, copies, patience }
 }
 
 pub fn find_chart(motif: Motif, deadline: Deadline) -> Outcome {
@@ -60,7 +75,7 @@ fn ask_each_length(motif: Motif, edit patience: Patience, deadline: Deadline) ->
     invariant every question in loops { question.solver.network.is_loop_of(motif) }
     invariant every question in bands { question.solver.network.is_band_of(motif) }
 
-    if patience.has_run_out() { return ask_sieve(motif, deadline) }
+    if patience.has_run_out() { return ask_sieve(motif, patience, deadline) }
     copies += 1
     loops.push(Question { copies, solver: Solver(Network.looped(motif, copies)) })
     for edit question in loops {
@@ -74,7 +89,7 @@ fn ask_each_length(motif: Motif, edit patience: Patience, deadline: Deadline) ->
     for edit question in bands {
       if question.ask(edit patience, deadline) is :uncolorable {
         proof uncolorable_band_has_no_chart(question.solver.network, motif)
-        return :impossible(Untieable { motif, copies: question.copies })
+        return :impossible(Untieable { motif, copies: question.copies, patience })
       }
     }
 
@@ -85,19 +100,19 @@ fn ask_each_length(motif: Motif, edit patience: Patience, deadline: Deadline) ->
   :out_of_time
 }
 
-fn ask_sieve(motif: Motif, deadline: Deadline) -> Outcome {
+fn ask_sieve(motif: Motif, patience: Patience, deadline: Deadline) -> Outcome {
   claim if result is :found(chart) { chart.motif == motif }
   claim if result is :impossible(untieable) { untieable.motif == motif }
 
   match sieve.sift(motif, deadline) {
-    :gone_after(copies) => :impossible(Untieable { motif, copies })
+    :gone_after(copies) => :impossible(Untieable { motif, copies, patience })
     :lasting(orders) => {
       found = sieve.find_loop(motif, orders, deadline) else return :out_of_time
 
       // The sieve's loop isn't proved, so the solver goes over it.
-      var solver = Solver(Network.looped(motif, found.copies)), patience = Patience.endless()
+      var solver = Solver(Network.looped(motif, found.copies)), endless = Patience.endless()
       solver.start_from(found.coloring)
-      :colored(coloring) = solver.run(1, edit patience, deadline) else {
+      :colored(coloring) = solver.run(1, edit endless, deadline) else {
         if not deadline.has_passed() { panic("the sieve's loop doesn't fit") }
         return :out_of_time
       }

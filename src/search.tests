@@ -92,10 +92,11 @@ test "wherever the solver's patience runs out, the verdict is that of trying eve
 
 test "wherever the time runs out, the sieve gives no verdict or the right one" {
   (rows, has_chart) = each((needs_two_copies, true), (fails_only_later, false))
-  drawn = motif_file.parse(rows).motif
+  (drawn, spent) = (motif_file.parse(rows).motif, Patience { work_left: 0 })
   with Clock = TickingClock { time: Clock.monotonic() } {
     var limit = 0ms
-    while ask_sieve(drawn, Deadline.after(limit)) is :out_of_time { limit += 1ms }
-    expect limit > 3ms and (ask_sieve(drawn, Deadline.after(limit)) is :found(_)) == has_chart
+    while ask_sieve(drawn, spent, Deadline.after(limit)) is :out_of_time { limit += 1ms }
+    expect limit > 3ms
+      and (ask_sieve(drawn, spent, Deadline.after(limit)) is :found(_)) == has_chart
   }
 }
