@@ -750,3 +750,45 @@ test "--help describes --mirror" with scenarios {
     expect run_command("--help").stdout.contains("--mirror          with --nearest,")
   })
 }
+
+const beads = "W W W\n W W\nW R W\n W W\nW G W\n W W\nW B W\n W W\nW Y W\n W W\n"
+
+fn all_files() -> Map<Text, List<u8>> { scenarios.main_host().edit_disk(disk => copy disk.files) }
+
+// The run has to exit with 4 and this message, print no steps and change no file.
+fn expect_refusal(command: Str, message: Str) {
+  before = all_files()
+  expect run_command(command) == CommandResult { exit_code: 4, stderr: "knots: {message}\n" }
+  expect all_files() == before
+}
+
+fn edited_message(file: Str) -> Text { "{file} isn't as --nearest saved it: rename or remove it" }
+
+test "a nearest motif that was touched up is left alone, and can be charted" with scenarios {
+  steps = """
+    6 strings, repeating every 10 rows
+    Strings: G: 1 forestgreen, W: 3 white, B: 1 royalblue, Y: 1 yellow
+    Start, from the left: G W B W Y W
+
+    Row  1:  B   B   B
+    Row  2:    BF  BF
+    Row  3:  F   F   FB
+    Row  4:    FB  BF
+    Row  5:  F   B   FB
+    Row  6:    F   BF
+    Row  7:  F   B   F
+    Row  8:    FB  F
+    Row  9:  BF  BF  B
+    Row 10:    FB  B
+    """
+
+  with_motif(beads, () => {
+    expect run_command("motif.txt --nearest").exit_code == 0
+    scenarios.write_file("motif-nearest.txt", beads.replace("R", "G"))
+    expect_refusal("motif.txt --nearest", edited_message("motif-nearest.txt"))
+
+    saved = "Saved motif-nearest-chart.svg and motif-nearest-preview.svg"
+    expect run_command("motif-nearest.txt")
+      == CommandResult { stdout: "{steps}\n\n{key}\n\n{saved}\n" }
+  })
+}
