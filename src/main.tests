@@ -792,3 +792,49 @@ test "a nearest motif that was touched up is left alone, and can be charted" wit
       == CommandResult { stdout: "{steps}\n\n{key}\n\n{saved}\n" }
   })
 }
+
+// An edit puts these bytes in place of the ones from `at` on, counted from either end of the file.
+data TouchUp { at: u8, is_from_end: Bool, removed: u8, added: List<u8> }
+
+fn TouchUp.of(self, text: [u8]) -> List<u8> {
+  offset = Int(@at) % (text.size + 1)
+  from = if @is_from_end { text.size - offset } else { offset }
+  concat([text[..from], @added, text[min(from + @removed, text.size)..]])
+}
+
+table Attempt | drawing: Str                          | options: Str {
+  first       | four_colors_on_three_strings          | "--nearest"
+  keeping     | four_colors_on_three_strings          | "--nearest --keep R"
+  dyed_mirror | "R = gold\nA A\n B\nR R\n D\nE E\n B" | "--nearest --mirror"
+}
+
+type Step = attempt(Attempt) | touch_up(TouchUp) | undo | remove
+type Steps = List<Step> where it.size <= 8
+
+test "--nearest replaces its motif just when that's as it saved it" (steps: Steps) with scenarios {
+  file = "camp/motif-nearest.txt"
+  once: List<Step> = [:attempt(:first)]
+  with_motif("", () => {
+    var saved = List<u8>()
+    for step in once + steps + once {
+      now = scenarios.read_file_bytes(file)
+      match step {
+        :attempt(attempt) => {
+          scenarios.write_file("motif.txt", attempt.drawing)
+          command = "motif.txt {attempt.options} --out camp"
+          if now is some(edited) and edited != saved {
+            expect_refusal(command, edited_message("motif-nearest.txt in camp"))
+          } else {
+            expect run_command(command).exit_code == 0
+            saved = scenarios.read_file_bytes(file) else panic("not saved")
+            expect run_command("motif.txt {attempt.options}").exit_code == 0
+            expect scenarios.read_file_bytes("motif-nearest.txt") == saved
+          }
+        }
+        :touch_up(touch_up) => scenarios.write_file(file, touch_up.of(now else []))
+        :undo => scenarios.write_file(file, saved)
+        :remove => if now is not none { scenarios.remove_file(file) }
+      }
+    }
+  })
+}
