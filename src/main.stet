@@ -13,6 +13,7 @@ import ./motif { Motif }
 import ./motif_file { Design }
 import ./nearest { Remedy, Verdict }
 import ./preview
+import ./seal
 import ./search { Untieable }
 
 // Finds the strings and knots that tie a motif as a friendship bracelet.
@@ -161,7 +162,7 @@ fn run_nearest(
 
 fn give_remedy(options: Options, design: Design, remedy: Remedy, verdict: Verdict) -> Exit {
   name = "{motif_name(options.motif.text())}-nearest"
-  save_motif_and_pictures(options, name, remedy.chart, design.palette) catch e {
+  save_motif_and_pictures(options, name, remedy.chart, design.palette) catch io.Error(e) {
     fail Failure { exit: :write_failed, message: "{e}" }
   }
 
@@ -178,11 +179,21 @@ fn save_motif_and_pictures(options: Options, name: Str, chart: Chart, palette: P
   // Through a link, the drawing can be the very file that would be replaced.
   file: Path = "{folder}/{name}.txt"
   if io.is_same_file(options.motif.path(), file) { fail io.error(file, :exists) }
+  if not is_missing_or_sealed(file) {
+    message = "{name}.txt{options.place()} isn't as --nearest saved it: rename or remove it"
+    fail Failure { exit: :write_failed, message }
+  }
 
   // If the run stops partway, earlier pictures mustn't be left beside the new motif.
   for kind in ["preview", "chart"] { io.save("{folder}/{name}-{kind}.svg", "") }
-  io.save(file, motif_file.write(Design { motif: chart.motif, palette }))
+  io.save(file, seal.add_to(motif_file.write(Design { motif: chart.motif, palette })))
   save_pictures(folder, name, chart, palette)
+}
+
+// Anything but a plain file is left unread, since a pipe could keep the run waiting.
+fn is_missing_or_sealed(file: Path) -> Bool {
+  found = io.stat(file) else return true
+  found.kind is :file and seal.is_unbroken(io.read(file))
 }
 
 fn save_pictures(folder: Path, name: Str, chart: Chart, palette: Palette) {
@@ -198,9 +209,10 @@ fn save_pictures(folder: Path, name: Str, chart: Chart, palette: Palette) {
 fn Options.folder(self) -> Path { @out?.path() else "." }
 
 // Names the pictures, and says where they are.
-fn Options.pictures(self, name: Str) -> Text {
-  place = if @out is some(out) { " in {out.text()}" } else { "" }
-  "{name}-chart.svg and {name}-preview.svg{place}"
+fn Options.pictures(self, name: Str) -> Text { "{name}-chart.svg and {name}-preview.svg{@place()}" }
+
+fn Options.place(self) -> Text {
+  if @out is some(out) { " in {out.text()}" } else { "" }
 }
 
 // The file's name, without its folder or its extension.

@@ -311,11 +311,11 @@ test "the nearest motif is charted and saved, and a plain run on it gives the sa
   own_pictures = ["motif-chart.svg", "motif-preview.svg"]
   with_motif(tulip, () => {
     for file in own_pictures { scenarios.write_file(file, "earlier") }
-    for file in nearest_files { scenarios.write_file(file, "earlier") }
+    for file in nearest_files { scenarios.write_file(file, seal.add_to("earlier")) }
     expect run_command("motif.txt --nearest")
       == CommandResult { stdout: "{changes}\n\n{steps}\n\n{key}\n\n{saved_nearest}\n" }
     expect read_file("motif-nearest.txt")
-      == tulip.trim_prefix("# A tulip\n").replace(" R R R\n", " W R R\n") + "\n"
+      == seal.add_to(tulip.trim_prefix("# A tulip\n").replace(" R R R\n", " W R R\n") + "\n")
     expect read_file("motif.txt") == tulip
       and own_pictures.all(file => read_file(file) == "earlier")
 
@@ -584,7 +584,7 @@ test "with --mirror, twins change together, and the saved motif is mirrored" wit
   with_motif(bow, () => {
     expect run_command("motif.txt --nearest --mirror")
       == CommandResult { stdout: "{steps}\n\n{key}\n\n{saved_nearest}\n" }
-    expect read_file("motif-nearest.txt") == bow.replace("B B B B", "B R R B") + "\n"
+    expect read_file("motif-nearest.txt") == seal.add_to(bow.replace("B B B B", "B R R B") + "\n")
   })
 }
 
@@ -694,7 +694,7 @@ test "wherever the time runs out, the motif that --mirror saves is mirrored" wit
         expect result.exit_code == 0
         stages.push(stage_of_remedy(result.stdout, text))
         saved = read_file("motif-nearest.txt") else panic("not saved")
-        expect saved.lines().all(row => row.words().list() == row.words().list().reversed())
+        expect saved.lines()[1..].all(row => row.words().list() == row.words().list().reversed())
       }
 
       limit += 1ms * (1 + limit.ms() / 16)
@@ -771,7 +771,7 @@ test "a nearest motif that was touched up is left alone, and can be charted" wit
     Start, from the left: G W B W Y W
 
     Row  1:  B   B   B
-    Row  2:    BF  BF
+    Row  2:    B   BF
     Row  3:  F   F   FB
     Row  4:    FB  BF
     Row  5:  F   B   FB

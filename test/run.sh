@@ -73,7 +73,8 @@ expect_exit 0 bed.txt --nearest
 # from either end.
 expect_exit 0 bed.txt --nearest --mirror --out mirrored
 [ "$(grep -c ' becomes ' out)" -lt 50 ]
-awk '{ for (at = 1; at <= NF; at++) if ($at != $(NF + 1 - at)) exit 1 }' mirrored/bed-nearest.txt
+awk 'NR > 1 { for (at = 1; at <= NF; at++) if ($at != $(NF + 1 - at)) exit 1 }' \
+  mirrored/bed-nearest.txt
 
 # Through a link, the drawing is the file that would be saved. It has to be left alone.
 cp "$examples/crowded.txt" linked-nearest.txt
