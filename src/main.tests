@@ -1,4 +1,5 @@
 // These tests run the real main on a simulated machine.
+import file_details
 import server/scenarios { CommandResult, read_file, run_command }
 import ./plan { Knot, Plan }
 import ./samples
@@ -836,5 +837,18 @@ test "--nearest replaces its motif just when that's as it saved it" (steps: Step
         :remove => if now is not none { scenarios.remove_file(file) }
       }
     }
+  })
+}
+
+fn drawing_message(file: Str) -> Text {
+  "{file} is the drawing itself: rename it, or use another --out"
+}
+
+test "a chart isn't saved over the drawing" with scenarios {
+  (text, options, chart) =
+    each((chevron, "", "c-chart.svg"), (beads, "--nearest", "c-nearest-chart.svg"))
+  scenarios.run(main, autostart: false, files: [(chart, text)], () => {
+    file_details.make_symlink(system.any_path(chart), "c.txt")
+    expect_refusal("c.txt {options}", drawing_message(chart))
   })
 }
