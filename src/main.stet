@@ -84,6 +84,10 @@ fn run(options: Options) -> Exit {
   claim if not options.nearest { nearest.find never called }
   claim before search.find_chart(drawing, _) { not options.mirror or drawing.is_mirrored() }
 
+  // No file is saved until it's been found not to be the drawing.
+  claim before io.save(file, _, _) { io.is_same_file(options.motif.path(), file) returned false }
+  claim never uses files except [files.read, io.make_folders, io.save]
+
   design = read_design(options.motif)
   kept = kept_colors(options.keep, design)
   if options.mirror { check_mirrored(design.motif) }

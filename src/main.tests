@@ -852,3 +852,29 @@ test "a chart isn't saved over the drawing" with scenarios {
     expect_refusal("c.txt {options}", drawing_message(chart))
   })
 }
+
+type Link = to_output | from_output | hard
+
+// A first run shows which files are saved, so this covers any that's added later.
+test "whichever file of a run is the drawing, by whatever link, nothing is saved" with scenarios {
+  (text, options, count) = each((chevron, "", 2), (beads, "--nearest", 3))
+  (link, out) = (each(Link.all), each("camp", "new/../camp"))
+  with_motif(text, () => {
+    expect run_command("motif.txt {options} --out camp").exit_code == 0
+    outputs = all_files().keys().filter(file => file != "motif.txt")
+    expect outputs.size == count
+
+    output = each(outputs)
+    (drawing, other) = (system.any_path("camp/motif.txt"), system.any_path(output))
+    name = output.trim_prefix("camp/")
+    scenarios.remove_file(output)
+    scenarios.write_file(if link is :from_output { "camp/motif.txt" } else { output }, text)
+    match link {
+      :to_output => file_details.make_symlink(system.any_path(name), drawing)
+      :from_output => file_details.make_symlink("motif.txt", other)
+      :hard => file_details.make_hard_link(other, drawing)
+    }
+
+    expect_refusal("camp/motif.txt {options} --out {out}", drawing_message("{name} in {out}"))
+  })
+}
