@@ -95,10 +95,7 @@ fn run(options: Options) -> Exit {
   match search.find_chart(design.motif, limit) {
     :found(chart) => {
       name = motif_name(options.motif.text())
-      save_pictures(options.folder(), name, chart, design.palette) catch e {
-        fail Failure { exit: :write_failed, message: "{e}" }
-      }
-
+      save(options, draw_pictures(name, chart, design.palette))
       print("{instructions.write(chart, design.palette)}\nSaved {options.pictures(name)}\n")
       :charted
     }
@@ -166,9 +163,9 @@ fn run_nearest(
 
 fn give_remedy(options: Options, design: Design, remedy: Remedy, verdict: Verdict) -> Exit {
   name = "{motif_name(options.motif.text())}-nearest"
-  save_motif_and_pictures(options, name, remedy.chart, design.palette) catch io.Error(e) {
-    fail Failure { exit: :write_failed, message: "{e}" }
-  }
+  text = motif_file.write(Design { motif: remedy.chart.motif, palette: design.palette })
+  changed = Output { name: "{name}.txt", contents: seal.add_to(text), is_sealed: true }
+  save(options, [changed] + draw_pictures(name, remedy.chart, design.palette))
 
   changes = nearest.explain(design.motif, remedy, verdict)
   steps = instructions.write(remedy.chart, design.palette)
@@ -176,22 +173,44 @@ fn give_remedy(options: Options, design: Design, remedy: Remedy, verdict: Verdic
   :charted
 }
 
-fn save_motif_and_pictures(options: Options, name: Str, chart: Chart, palette: Palette) {
-  folder = options.folder()
-  io.make_folders(folder)
+// A file to save. A sealed one only replaces a file whose seal is unbroken.
+data Output { name: Text, contents: Text, is_sealed: Bool = false }
 
-  // Through a link, the drawing can be the very file that would be replaced.
-  file: Path = "{folder}/{name}.txt"
-  if io.is_same_file(options.motif.path(), file) { fail io.error(file, :exists) }
-  if not is_missing_or_sealed(file) {
-    message = "{name}.txt{options.place()} isn't as --nearest saved it: rename or remove it"
-    fail Failure { exit: :write_failed, message }
+fn draw_pictures(name: Str, chart: Chart, palette: Palette) -> List<Output> {
+  [
+    Output { name: "{name}-chart.svg", contents: chart_picture.draw(chart, palette, name) },
+    Output { name: "{name}-preview.svg", contents: preview.draw(chart, palette, name) },
+  ]
+}
+
+// Changes no file if any of them would replace the user's own work.
+fn save(options: Options, outputs: [Output]) {
+  claim before io.save(file, _, _) { io.is_same_file(options.motif.path(), file) returned false }
+
+  {
+    for output in outputs { check_replaceable(options, output) }
+    io.make_folders(options.folder())
+
+    // If the run stops partway, earlier pictures mustn't be left beside a new file. They're emptied
+    // and not removed, so that one that's write-protected is left alone.
+    for output in reverse outputs[1..] { io.save(options.path_of(output), "") }
+    for output in outputs { io.save(options.path_of(output), output.contents) }
+  } catch io.Error(e) {
+    fail Failure { exit: :write_failed, message: "{e}" }
+  }
+}
+
+fn check_replaceable(options: Options, output: Output) {
+  file = options.path_of(output)
+  problem = if io.is_same_file(options.motif.path(), file) {
+    "is the drawing itself: rename it, or use another --out"
+  } else if output.is_sealed and not is_missing_or_sealed(file) {
+    "isn't as --nearest saved it: rename or remove it"
+  } else {
+    return
   }
 
-  // If the run stops partway, earlier pictures mustn't be left beside the new motif.
-  for kind in ["preview", "chart"] { io.save("{folder}/{name}-{kind}.svg", "") }
-  io.save(file, seal.add_to(motif_file.write(Design { motif: chart.motif, palette })))
-  save_pictures(folder, name, chart, palette)
+  fail Failure { exit: :write_failed, message: "{output.name}{options.place()} {problem}" }
 }
 
 // Anything but a plain file is left unread, since a pipe could keep the run waiting.
@@ -200,17 +219,9 @@ fn is_missing_or_sealed(file: Path) -> Bool {
   found.kind is :file and seal.is_unbroken(io.read(file))
 }
 
-fn save_pictures(folder: Path, name: Str, chart: Chart, palette: Palette) {
-  io.make_folders(folder)
-
-  // If the run stops partway, an earlier preview mustn't be left beside the new chart. It's emptied
-  // and not removed, so that one that's write-protected is left alone.
-  io.save("{folder}/{name}-preview.svg", "")
-  io.save("{folder}/{name}-chart.svg", chart_picture.draw(chart, palette, name))
-  io.save("{folder}/{name}-preview.svg", preview.draw(chart, palette, name))
-}
-
 fn Options.folder(self) -> Path { @out?.path() else "." }
+
+fn Options.path_of(self, output: Output) -> Path { "{@folder()}/{output.name}" }
 
 // Names the pictures, and says where they are.
 fn Options.pictures(self, name: Str) -> Text { "{name}-chart.svg and {name}-preview.svg{@place()}" }

@@ -858,7 +858,7 @@ type Link = to_output | from_output | hard
 // A first run shows which files are saved, so this covers any that's added later.
 test "whichever file of a run is the drawing, by whatever link, nothing is saved" with scenarios {
   (text, options, count) = each((chevron, "", 2), (beads, "--nearest", 3))
-  (link, out) = (each(Link.all), each("camp", "new/../camp"))
+  (link, out) = (each(Link.all), each("camp", "camp/../camp"))
   with_motif(text, () => {
     expect run_command("motif.txt {options} --out camp").exit_code == 0
     outputs = all_files().keys().filter(file => file != "motif.txt")
