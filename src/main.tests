@@ -878,3 +878,78 @@ test "whichever file of a run is the drawing, by whatever link, nothing is saved
     expect_refusal("camp/motif.txt {options} --out {out}", drawing_message("{name} in {out}"))
   })
 }
+
+test "with nothing kept, the advice is to keep the lost letter" with scenarios {
+  steps = """
+    Impossible as drawn. Changed 1 knot, the fewest that will do:
+    Row 3, knot 2: R becomes W
+    No R is left. Try --keep R.
+
+    6 strings, repeating every 10 rows
+    Strings: G: 1 forestgreen, W: 3 white, B: 1 royalblue, Y: 1 yellow
+    Start, from the left: G W B W Y W
+
+    Row  1:  B   B   B
+    Row  2:    BF  BF
+    Row  3:  FB  FB  FB
+    Row  4:    B   BF
+    Row  5:  F   FB  FB
+    Row  6:    F   BF
+    Row  7:  F   B   F
+    Row  8:    FB  F
+    Row  9:  BF  BF  B
+    Row 10:    FB  B
+    """
+
+  expect_printed(beads, "--nearest", steps, saved_nearest)
+}
+
+test "the advice includes a letter that's kept already" with scenarios {
+  steps = """
+    Impossible as drawn. Changed 1 knot, the fewest that will do:
+    Row 5, knot 2: G becomes W
+    No G is left. Try --keep GR.
+
+    6 strings, repeating every 10 rows
+    Strings: R: 1 red, W: 3 white, Y: 1 yellow, B: 1 royalblue
+    Start, from the left: R W Y W B W
+
+    Row  1:  B   B   B
+    Row  2:    B   BF
+    Row  3:  F   FB  FB
+    Row  4:    F   BF
+    Row  5:  F   F   F
+    Row  6:    FB  F
+    Row  7:  BF  B   B
+    Row  8:    FB  BF
+    Row  9:  BF  B   B
+    Row 10:    FB  B
+    """
+
+  expect_printed(beads, "--nearest --keep R", steps, saved_nearest)
+}
+
+test "the advice gives each letter once, in capitals and by the alphabet" with scenarios {
+  steps = """
+    Impossible as drawn. Changed 1 knot, the fewest that will do:
+    Row 7, knot 2: B becomes W
+    No B is left. Try --keep BGR.
+
+    6 strings, repeating every 10 rows
+    Strings: R: 1 red, W: 3 white, G: 1 forestgreen, Y: 1 yellow
+    Start, from the left: R W G W Y W
+
+    Row  1:  B   B   B
+    Row  2:    B   BF
+    Row  3:  F   F   FB
+    Row  4:    FB  BF
+    Row  5:  F   F   FB
+    Row  6:    F   BF
+    Row  7:  F   F   F
+    Row  8:    FB  F
+    Row  9:  BF  BF  B
+    Row 10:    FB  B
+    """
+
+  expect_printed(beads, "--nearest --keep r --keep GR", steps, saved_nearest)
+}
