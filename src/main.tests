@@ -1,6 +1,8 @@
 // These tests run the real main on a simulated machine.
 import file_details
+import random
 import server/scenarios { CommandResult, read_file, run_command }
+import ./brute_force { Drawing }
 import ./plan { Knot, Plan }
 import ./samples
 import ./ticking { TickingClock }
@@ -952,4 +954,30 @@ test "the advice gives each letter once, in capitals and by the alphabet" with s
     """
 
   expect_printed(beads, "--nearest --keep r --keep GR", steps, saved_nearest)
+}
+
+// Follows each piece of advice, and each that follows from that. Returns the most runs in a row.
+fn follow_advice(tried: [Set<Char>]) -> Int {
+  kept = tried[tried.size - 1].map(letter => " --keep {letter}").join("")
+  var longest = tried.size
+  for line in run_command("motif.txt --nearest{kept}").stdout.lines() {
+    (_, some(advice)) = line.cut_text("Try --keep ") else continue
+    letters = Set.of(advice.trim_suffix(".").char_list())
+    expect not tried.has(letters)
+    longest = max(longest, follow_advice(tried + [letters]))
+  }
+
+  longest
+}
+
+test "following the advice never comes back to letters that were tried together" with scenarios {
+  var rng = random.new(9), long_trails = 0
+  with_motif("", () => {
+    while long_trails < 8 {
+      drawing = Drawing.at_random(edit rng, 6)
+      if drawing.strings > 4 or drawing.can_go_on_forever() { continue }
+      scenarios.write_file("motif.txt", drawing.motif().lines().join("\n"))
+      if follow_advice([Set()]) > 2 { long_trails += 1 }
+    }
+  })
 }
