@@ -55,6 +55,9 @@ pub fn ColorSet.list(self) -> List<Color> {
   List.filled_by(color_count, color => Color(color)).filter(color => @has(color))
 }
 
+// In capitals, and in alphabetical order.
+pub fn ColorSet.letters(self) -> Text { @list().map(listed => "{color.letter(listed)}").join("") }
+
 pub fn ColorSet.union(self, other: ColorSet) -> ColorSet {
   claim every color: Color { result.has(color) == (@has(color) or other.has(color)) }
 

@@ -55,7 +55,7 @@ fn kept_colors(keep: [Text], design: Design) -> ColorSet {
   used = design.motif.colors()
   kept = letters.filter_map(color.from_letter).filter(named => used.has(named))
   if keep.has("") or kept.size < letters.size {
-    choices = used.sorted().map(choice => "{color.letter(choice)}").join("")
+    choices = ColorSet.of(used).letters()
     message = "--keep takes one or more of the letters that the motif's knots use: {choices}"
     fail Failure { exit: :bad_input, message }
   }
@@ -126,7 +126,7 @@ fn run_nearest(
     nearest.find returned :hopeless or nearest.find returned :hopeless_if_mirrored
   }
 
-  claim before give_remedy(_, _, _, verdict) {
+  claim before give_remedy(_, _, _, _, verdict) {
     match verdict {
       :fewest => nearest.find returned :fewest(_)
       :fewest_if_mirrored => nearest.find returned :fewest_if_mirrored(_)
@@ -135,14 +135,14 @@ fn run_nearest(
   }
 
   // With --mirror, whatever the verdict, the motif that's saved and printed is mirrored.
-  claim before give_remedy(_, _, remedy, _) {
+  claim before give_remedy(_, _, _, remedy, _) {
     not options.mirror or remedy.chart.motif.is_mirrored()
   }
 
   match nearest.find(untieable, kept, limit, stays_mirrored: options.mirror) {
-    :fewest(remedy) => give_remedy(options, design, remedy, :fewest)
-    :fewest_if_mirrored(remedy) => give_remedy(options, design, remedy, :fewest_if_mirrored)
-    :best_so_far(remedy) => give_remedy(options, design, remedy, :best_so_far)
+    :fewest(remedy) => give_remedy(options, design, kept, remedy, :fewest)
+    :fewest_if_mirrored(remedy) => give_remedy(options, design, kept, remedy, :fewest_if_mirrored)
+    :best_so_far(remedy) => give_remedy(options, design, kept, remedy, :best_so_far)
     :hopeless => {
       print("Impossible: with those knots kept, no recoloring makes this motif repeat.\n")
       :impossible
@@ -161,13 +161,19 @@ fn run_nearest(
   }
 }
 
-fn give_remedy(options: Options, design: Design, remedy: Remedy, verdict: Verdict) -> Exit {
+fn give_remedy(
+  options: Options,
+  design: Design,
+  kept: ColorSet,
+  remedy: Remedy,
+  verdict: Verdict,
+) -> Exit {
   name = "{motif_name(options.motif.text())}-nearest"
   text = motif_file.write(Design { motif: remedy.chart.motif, palette: design.palette })
   changed = Output { name: "{name}.txt", contents: seal.add_to(text), is_sealed: true }
   save(options, [changed] + draw_pictures(name, remedy.chart, design.palette))
 
-  changes = nearest.explain(design.motif, remedy, verdict)
+  changes = nearest.explain(design.motif, kept, remedy, verdict)
   steps = instructions.write(remedy.chart, design.palette)
   print("{changes}\n{steps}\nSaved {name}.txt, {options.pictures(name)}\n")
   :charted

@@ -157,7 +157,7 @@ fn as_a_plain_run_gives(remedy: Remedy, deadline: Deadline) -> Remedy {
   Remedy { ..remedy, chart }
 }
 
-pub fn explain(drawing: Motif, remedy: Remedy, verdict: Verdict) -> Text {
+pub fn explain(drawing: Motif, kept: ColorSet, remedy: Remedy, verdict: Verdict) -> Text {
   count = remedy.changes.size.with_noun("knot", "knots")
   var text = "Impossible as drawn. Changed {count}, {verdict.words}:\n"
   for change in remedy.changes {
@@ -169,7 +169,8 @@ pub fn explain(drawing: Motif, remedy: Remedy, verdict: Verdict) -> Text {
 
   remaining = remedy.chart.motif.colors()
   for lost in drawing.colors().filter(drawn => not remaining.has(drawn)).sorted() {
-    text.add("No {color.letter(lost)} is left. Try --keep {color.letter(lost)}.\n")
+    to_keep = kept.union(ColorSet.only(lost))
+    text.add("No {color.letter(lost)} is left. Try --keep {to_keep.letters()}.\n")
   }
 
   text

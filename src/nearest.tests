@@ -123,7 +123,7 @@ test "changes are counted from 1 with the dots, and lost letters are listed by t
   changes: List<Change> = [Change { at: 1, color: 17 }, Change { at: 6, color: 17 }]
   changed = Original { motif: drawing, kept: ColorSet.empty() }.changed(changes)
   :found(chart) = search.find_chart(changed, Deadline.after(1s)) else panic("it's all red")
-  expect explain(drawing, Remedy { changes, chart }, :best_so_far) == """
+  expect explain(drawing, ColorSet.empty(), Remedy { changes, chart }, :best_so_far) == """
     Impossible as drawn. Changed 2 knots, but time ran out, so fewer may do:
     Row 1, knot 2: Y becomes R
     Row 4, knot 1: B becomes R
