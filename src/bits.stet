@@ -10,9 +10,17 @@ pub type Bits { words: [u64; word_count] }
 
 pub fn Bits.empty() -> Bits { Bits { words: [0; word_count] } }
 
-pub fn Bits.of(is_in: fn(Size) -> Bool) -> Bits {
+pub fn Bits.of(is_in: pure fn(Size) -> Bool) -> Bits {
+  claim every number in 0..capacity {
+    if is_in(number) { result.has(number) }
+  }
+
   var bits = Bits.empty()
   for number in 0..capacity {
+    invariant every done in 0..number {
+      if is_in(done) { bits.has(done) }
+    }
+
     if is_in(number) { bits.words[number / 64] |= u64(1) << (number % 64) }
   }
 
@@ -23,7 +31,13 @@ pub fn Bits.has(self, number: Int) -> Bool {
   0 <= number < capacity and (@words[number / 64] >> (number % 64)) & 1 == 1
 }
 
-pub fn Bits.is_empty(self) -> Bool { self == Bits.empty() }
+pub fn Bits.is_empty(self) -> Bool {
+  claim if result {
+    every number: Int { not @has(number) }
+  }
+
+  self == Bits.empty()
+}
 
 pub fn Bits.first(self) -> Int? {
   at = try @words.find_where(word => word != 0)
@@ -31,12 +45,16 @@ pub fn Bits.first(self) -> Int? {
 }
 
 pub fn Bits.union(self, other: Bits) -> Bits {
+  claim every number: Int { result.has(number) == (@has(number) or other.has(number)) }
+
   var words = copy @words
   for at in 0..word_count { words[at] |= other.words[at] }
   Bits { words }
 }
 
 pub fn Bits.common(self, other: Bits) -> Bits {
+  claim every number: Int { result.has(number) == (@has(number) and other.has(number)) }
+
   var words = copy @words
   for at in 0..word_count { words[at] &= other.words[at] }
   Bits { words }
@@ -45,6 +63,7 @@ pub fn Bits.common(self, other: Bits) -> Bits {
 // Takes this much from each number, and drops those that no longer fit. It may be negative.
 pub fn Bits.lowered(self, amount: Int) -> Bits {
   require -capacity <= amount < capacity
+  claim every number in 0..capacity { result.has(number) == @has(number + amount) }
 
   var padded = [u64(0); 3 * word_count], words = [u64(0); word_count]
   for at in 0..word_count { padded[word_count + at] = @words[at] }

@@ -3,15 +3,42 @@
 // Take the colors as digits. Those of the strings at even positions then give the number of a row,
 // and the others that of a column. Each knot joins one string of each kind, so swapping them moves
 // an order to another row and shifts it along, which can be done for a whole row at once.
+part proofs/orders
+
 import ./bits { Bits }
 import ./color { Color }
 import ./motif { Cell }
 
 pub type Orders {
   strings: Size,
-  colors: List<Color>,
+  pub readonly colors: List<Color>,
   columns_with: List<List<Bits>>,  // For each place and digit, the columns whose numbers have it.
   rows: List<Bits>,
+}
+  claim not @colors.is_empty() and @colors.size.power(@strings / 2) <= bits.capacity
+  claim @rows.size == @colors.size.power((@strings + 1) / 2)
+  claim lists_columns(@columns_with, @colors.size)
+
+// The knot shows the color that was drawn, and lets the strings out as `next` has them.
+pub spec fn is_knot(cell: Cell, order: [Color], next: [Color]) -> Bool {
+  (left, right) = (cell.left, cell.left + 1)
+  next.size == order.size
+    and right < order.size
+    and (cell.color is none or cell.color == order[left] or cell.color == order[right])
+    and ((next[left] == order[left] and next[right] == order[right])
+      or (next[left] == order[right] and next[right] == order[left]))
+    and every position in 0..order.size {
+      position == left or position == right or next[position] == order[position]
+    }
+}
+
+// The set has each order that the knot can make of one in the earlier set.
+pub spec fn Orders.follows_from(self, earlier: Orders, cell: Cell) -> Bool {
+  every order: [Color] {
+    every next: [Color] {
+      if earlier.holds(order) and is_knot(cell, order, next) { @holds(next) }
+    }
+  }
 }
 
 // Returns the number of rows that a set has, or none if its columns wouldn't fit in one.
@@ -22,6 +49,10 @@ pub fn rows_needed(strings: Size, colors: Size) -> Int? {
 
 pub fn Orders.all(strings: Size, colors: [Color]) -> Orders {
   require not colors.is_empty(), rows_needed(strings, colors.size) is not none
+  claim result.colors == colors
+  claim every order: [Color] {
+    if order.size == strings { result.holds(order) }
+  }
 
   base = colors.size
   columns_with = List.filled_by(strings / 2, place => {
@@ -30,6 +61,15 @@ pub fn Orders.all(strings: Size, colors: [Color]) -> Orders {
 
   columns = base.pow(strings / 2)
   rows = List.filled(base.pow((strings + 1) / 2), Bits.of(column => column < columns))
+  prove every order: [Color] {
+    if order.size == strings {
+      number_of(colors, order, 0) < rows.size and number_of(colors, order, 1) < columns
+    }
+  } by {
+    number_fits(colors, order, 0)
+    number_fits(colors, order, 1)
+  }
+
   Orders { strings, colors, columns_with, rows }
 }
 
@@ -46,6 +86,10 @@ pub fn Orders.has(self, order: [Color]) -> Bool {
 }
 
 pub fn Orders.first(self) -> List<Color>? {
+  claim if result is none {
+    every order: [Color] { not @holds(order) }
+  }
+
   row = try @rows.find_where(columns => not columns.is_empty())
   numbers = [row, @rows[row].first() else panic("the row isn't empty")]
   List.filled_by(@strings, at => @colors[digit(numbers[at % 2], @colors.size, at / 2)])
@@ -53,14 +97,22 @@ pub fn Orders.first(self) -> List<Color>? {
 
 // Returns each order that the strings can be in once this knot has been tied as it was drawn.
 pub simd fn Orders.after(self, cell: Cell) -> Orders {
+  require if cell.color is some(wanted) { @colors.has(wanted) }
+  claim result.colors == @colors
+  claim result.follows_from(self, cell)
+
   base = @colors.size
   (row_step, column_step) = (base.pow((cell.left + 1) / 2), base.pow(cell.left / 2))
   columns_with = @columns_with[cell.left / 2]
   var rows = List.filled(@rows.size, Bits.empty())
   for row, edit columns in rows {
+    invariant every done in 0..row { @fills(rows[done], cell, done, base) }
+
     // These are the digits of the knot's two strings, as they leave it.
     even = row / row_step % base
     for odd in 0..base {
+      invariant @fills(columns, cell, row, odd)
+
       if cell.color is some(wanted) and wanted != @colors[even] and wanted != @colors[odd] {
         continue
       }
@@ -72,5 +124,7 @@ pub simd fn Orders.after(self, cell: Cell) -> Orders {
     }
   }
 
-  Orders { ..copy self, rows }
+  after = Orders { ..copy self, rows }
+  proof no_order_is_lost(self, cell, after)
+  after
 }

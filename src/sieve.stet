@@ -2,10 +2,15 @@
 //
 // Each copy leaves some of the orders that the one before did. If they run out, there's no chart.
 // If a copy leaves them all, each can be reached from another, so some of them form a loop.
+part proofs/sieve
+
 import ./color { Color }
 import ./deadline { Deadline }
 import ./motif { Motif }
-import ./orders { Orders }
+import ./network { segment_at }
+import ./orders { Orders, is_knot }
+import ./plan { Plan, cell_at, follows, repeats }
+import ./soundness { has_no_chart, knot_passes_its_colors, segment_color }
 
 // This bounds both the time and the memory for one copy, which is 32 MB. It's enough for 40 rows of
 // 8 strings in five colors, 10 in four or 12 in three.
@@ -27,11 +32,21 @@ pub type Answer = lasting(Orders) | gone_after(Size) | undecided
 // Ties copies until the orders run out or stop changing, but no more than `most_copies`.
 pub fn sift(motif: Motif, deadline: Deadline, most_copies: Size? = none) -> Answer {
   require can_take(motif)
+  claim if result is :gone_after(_) { has_no_chart(motif) }
 
   var left = Orders.all(motif.strings, string_colors(motif)), copies: Size = 0
   while copies != most_copies and not deadline.has_passed() {
+    invariant keeps_every_chart(left, motif, copies * motif.cells.size)
+
     before = copy left
-    for cell in motif.cells { left = left.after(cell) }
+    for at, cell in motif.cells {
+      invariant keeps_every_chart(left, motif, copies * motif.cells.size + at)
+
+      next = left.after(cell)
+      proof knot_keeps_every_chart(left, next, motif, copies, at)
+      left = next
+    }
+
     copies += 1
     if left.first() is none { return :gone_after(copies) }
     if left == before { return :lasting(left) }
@@ -41,7 +56,7 @@ pub fn sift(motif: Motif, deadline: Deadline, most_copies: Size? = none) -> Answ
 }
 
 // A coloring of the motif's looped network of this many copies.
-pub data Loop { copies: Size, coloring: List<Color> }
+pub data Loop { copies: Size, coloring: List<Color> } where copies > 0
 
 // Unties copy after copy until an order comes up again. Returns none if time runs out.
 pub fn find_loop(motif: Motif, lasting: Orders, deadline: Deadline) -> Loop? {
