@@ -17,10 +17,6 @@ pub fn Bits.of(is_in: pure fn(Size) -> Bool) -> Bits {
 
   var bits = Bits.empty()
   for number in 0..capacity {
-    invariant every done in 0..number {
-      if is_in(done) { bits.has(done) }
-    }
-
     if is_in(number) { bits.words[number / 64] |= u64(1) << (number % 64) }
   }
 

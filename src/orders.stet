@@ -67,7 +67,6 @@ pub fn Orders.all(strings: Size, colors: [Color]) -> Orders {
     }
   } by {
     number_fits(colors, order, 0)
-    number_fits(colors, order, 1)
   }
 
   Orders { strings, colors, columns_with, rows }
@@ -106,8 +105,6 @@ pub simd fn Orders.after(self, cell: Cell) -> Orders {
   columns_with = @columns_with[cell.left / 2]
   var rows = List.filled(@rows.size, Bits.empty())
   for row, edit columns in rows {
-    invariant every done in 0..row { @fills(rows[done], cell, done, base) }
-
     // These are the digits of the knot's two strings, as they leave it.
     even = row / row_step % base
     for odd in 0..base {

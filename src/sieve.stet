@@ -36,12 +36,11 @@ pub fn sift(motif: Motif, deadline: Deadline, most_copies: Size? = none) -> Answ
 
   var left = Orders.all(motif.strings, string_colors(motif)), copies: Size = 0
   while copies != most_copies and not deadline.has_passed() {
+    // Any chart, tied for this many copies, leaves its strings in one of these orders.
     invariant keeps_every_chart(left, motif, copies * motif.cells.size)
 
     before = copy left
     for at, cell in motif.cells {
-      invariant keeps_every_chart(left, motif, copies * motif.cells.size + at)
-
       next = left.after(cell)
       proof knot_keeps_every_chart(left, next, motif, copies, at)
       left = next

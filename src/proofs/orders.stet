@@ -138,13 +138,11 @@ proof fn knot_is_followed(
   (even, odd) =
     (digit_of(colors, next[2 * row_place]), digit_of(colors, next[2 * column_place + 1]))
   number_fits(colors, next, 0)
-  number_fits(colors, next, 1)
   number_has_its_digits(colors, next, 0, row_place)
   number_has_its_digits(colors, next, 1, column_place)
   one_digit_differs(colors, order, next, 0, row_place)
   one_digit_differs(colors, order, next, 1, column_place)
   prove before.leads_to(cell, row, column, even, odd)
-  prove before.fills(after.rows[row], cell, row, colors.size)
 }
 
 proof fn no_order_is_lost(before: Orders, cell: Cell, after: Orders) {

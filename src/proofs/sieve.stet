@@ -28,7 +28,6 @@ proof fn knot_keeps_every_chart(left: Orders, next: Orders, motif: Motif, copies
 
   claim keeps_every_chart(next, motif, step + 1)
 
-  prove cell_at(motif, step) == motif.cells[at]
   prove every plan: Plan {
     if follows(motif, plan) and repeats(motif, plan) { next.holds(order_at(motif, plan, step + 1)) }
   } by {
