@@ -221,7 +221,7 @@ fn check_replaceable(options: Options, output: Output) {
 
 // Anything but a plain file is left unread, since a pipe could keep the run waiting.
 fn is_missing_or_sealed(file: Path) -> Bool {
-  found = io.stat(file) else return true
+  found = io.stat(file) else return not io.exists(file)  // A link may lead nowhere.
   found.kind is :file and seal.is_unbroken(io.read(file))
 }
 

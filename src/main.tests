@@ -796,6 +796,18 @@ test "a nearest motif that was touched up is left alone, and can be charted" wit
   })
 }
 
+test "nothing is saved if a folder or a broken link has the nearest motif's name" with scenarios {
+  with_motif(beads, () => {
+    if each(true, false) {
+      scenarios.write_file("motif-nearest.txt/notes", "mine")
+    } else {
+      file_details.make_symlink("nowhere", "motif-nearest.txt")
+    }
+
+    expect_refusal("motif.txt --nearest", edited_message("motif-nearest.txt"))
+  })
+}
+
 // An edit puts these bytes in place of the ones from `at` on, counted from either end of the file.
 data TouchUp { at: u8, is_from_end: Bool, removed: u8, added: List<u8> }
 
