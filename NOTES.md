@@ -1,10 +1,9 @@
 # Notes
 
 ## Open questions
-- What should `--mirror` say when a lopsided motif would take fewer changes, or is the only kind
-  that works? The ticket has no such case, and "the fewest that will do" or "no recoloring" would
-  break rule 10 there. For now it says "the fewest that keep it mirrored" or "no mirrored
-  recoloring". Telling the two apart takes one more search, which one wording for all would save.
+- Should an edited NAME-nearest.txt stop a `--nearest` run that wouldn't save it? For now it only
+  stops one that would. A drawing that can be tied, that no recoloring mends or that runs out of
+  time gets its usual answer, and the edited file is left alone.
 
 ## Rules that must always hold
 1. Each knot joins two neighboring strings, and shows the color of one that really enters it.
@@ -25,6 +24,10 @@
     never leaves its three files showing different bracelets.
 12. With `--mirror`, a changed motif is always mirrored, even if time runs out.
 13. Without `--mirror`, a motif's answer owes nothing to mirroring, even if it's drawn mirrored.
+14. A motif of up to 40 rows gets a true verdict within the default limit, however much of it is
+    plain, if it has up to 8 strings in five colors, 10 in four or 12 in three.
+15. No run changes my drawing, or a motif that I've edited.
+16. Following "Try --keep" never brings me back to letters that I've already tried together.
 
 ## Other rules
 - Shorter charts are tried first, and a chart ends at the first copy of the motif that brings the
@@ -32,6 +35,9 @@
 - The time limit covers the search, making the knots plainer, narrowing a clash and looking for the
   nearest motif, but not reading or drawing. If it ends once there is a verdict, the verdict stands,
   and the chart or the clash is just less tidy. Otherwise a motif always gets the same answer.
+- A narrow motif that takes about two seconds' work is settled by trying every order of its strings,
+  which can give a longer chart than it needs. The work is counted and not timed, so the answer is
+  the same on any computer, and one that's found within a second never comes about in this way.
 - One change is always called the fewest, even if time runs out, since the drawing is impossible.
 - With `--mirror`, twins count as two strays if their new letter is one, as they count as two knots.
 - With `--mirror`, the search for a lopsided motif with fewer changes comes last, within the same
@@ -40,8 +46,9 @@
   in the file. A mistake in the file or in `--keep` is reported first.
 - If `--keep` is given more than once, all of its letters are kept.
 - A changed knot has its new letter in every copy of the motif. A letter that's lost gets no string.
-- NAME-nearest.txt has every color line of the drawing, even for a lost letter, but no comments. If
-  the drawing is that very file, through a link, nothing is saved and the exit code is 4.
+- NAME-nearest.txt has every color line of the drawing, even for a lost letter, but none of its
+  comments. Any change to its bytes counts as an edit, even to a comment or to its line breaks, and
+  so does anything of that name that isn't a file. Undoing the edit lets it be replaced again.
 - A motif may have other clashes beside the one that's shown. A clash can also keep a knot that it
   doesn't need, if showing that would take a long search or more copies of the motif. It's always a
   true clash, and a quick answer matters more than a small one.

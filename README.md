@@ -17,8 +17,12 @@ The first run saves hearts-chart.svg and hearts-preview.svg, in the current fold
 `--out`. The second motif is impossible, and the last two runs change it until it isn't. All of the
 searching stops after `--time`, which is 10s by default.
 
-A motif or a folder that's reached through a link may be refused, with "access is denied". Its real
-path works.
+The files are named after the drawing, without whatever follows its last dot. So heart.1 and heart.2
+share their pictures, and a run on one replaces those of the other.
+
+If a file that a run would save is the drawing itself, as it can be through a link, the run names
+that file and changes nothing. A motif or a folder that's reached through a link may also be
+refused, with "access is denied". Its real path works.
 
 | Exit code | Meaning |
 |-|-|
@@ -26,10 +30,14 @@ path works.
 | 1 | The motif is impossible, with a chart of any length. With `--nearest`, so is each allowed recoloring. |
 | 2 | The motif or the command line has a mistake. |
 | 3 | Time ran out. The motif, or with `--nearest` a near one, may or may not have a chart. |
-| 4 | The output couldn't be written. |
+| 4 | The output couldn't be written, or would have replaced your drawing or a motif that you edited. |
 
-Motifs of up to about 16 strings and 40 rows usually take under a second. From about 20 strings,
-some with three or more colors run out of time, and so can a narrower one with many colors and dots.
+Every motif of up to 40 rows gets its verdict within the default limit if it has up to 8 strings in
+five colors, 10 in four or 12 in three. Most take under a second. A mostly plain one can take two or
+three, and a few more to narrow its clash.
+
+Larger motifs, of up to about 16 strings, usually take under a second too, but plain stretches can
+make them run out of time. So can many colors and dots, or from about 20 strings, just three colors.
 With hundreds of rows, tidying the chart or the clash can use up the limit.
 
 ## Drawing a motif
@@ -74,10 +82,15 @@ result. A drawing that can be tied gets the usual answer.
   diagonally in the drawing, where the last row touches the first. After that, the earlier knot in
   reading order wins, and then the earlier letter.
 - `--keep KY` protects every knot drawn in those letters, though other knots may still take them.
-  The letters have to be ones that the drawing's knots use, in either case.
+  The letters have to be ones that the drawing's knots use, in either case. "Try --keep" gives a
+  lost letter together with those that are kept already.
 - It saves NAME-nearest.txt, which has the changed motif and your colors, beside
   NAME-nearest-chart.svg and NAME-nearest-preview.svg. Unless time ran out, a plain run on that file
   gives the same steps and pictures.
+- You can touch that file up. Its first line is a comment with a checksum, and a later run only
+  replaces it if it's just as it was saved. Otherwise the run prints no steps, changes no file and
+  exits with 4, until you rename or remove it. That goes for one from an earlier version too, which
+  has no checksum.
 - If time runs out before the fewest is certain, you get the best chart so far, and the first line
   says so. If it runs out later, a tie may have gone another way, or more knots may turn back.
 
@@ -97,8 +110,8 @@ time before the drawing's own verdict.
 
 Up to 12 strings and 16 rows, all 77 that needed five changes or fewer were settled, ties included,
 in under two seconds. Beyond about a thousand knots, the best chart so far may look little like the
-drawing. Memory grows with the knots times the changes: in ten seconds, random letters took 250 MB
-on 1,900 knots, and 3 to 5 GB on 15,000.
+drawing, and a very long drawing may get no chart at all. Memory grows with the knots times the
+changes: in ten seconds, random letters took 250 MB on 1,900 knots, and 3 to 5 GB on 15,000.
 
 ## Keeping a drawing mirrored
 
@@ -146,15 +159,17 @@ These hold no matter when the time runs out.
   motif is mirrored too.
 - With `--mirror`, "the fewest that keep it mirrored" and "no mirrored recoloring" are true of all
   mirrored motifs. "The fewest that will do" and "no recoloring" are true of lopsided ones too.
+- No file is saved until the system has said that it isn't the drawing.
 
 The rules for `--nearest` and `--mirror` rest on checks that are made on every run: of the changes,
 the mirroring, the chart and each step of the solver's reasoning. It's proved that a wrong answer
-can't get past them. A failed check stops the program, and it's only tested that none fails.
+can't get past them. A chart that comes from trying every order of the strings is checked on every
+run too. A failed check stops the program, and it's only tested that none fails.
 
-The proofs begin once the file and the options have been read. They end at the verdict and its chart
-or clash, before anything is printed, drawn or saved. They don't say that the search reaches a
-verdict, that a tie goes the right way, that a clash is any smaller than the motif, or that the
-program never crashes.
+The proofs begin once the file and the options have been read. But for the last rule, they end at
+the verdict and its chart or clash, before anything is printed, drawn or saved. They don't say that
+the search reaches a verdict, that a tie goes the right way, that a clash is any smaller than the
+motif, or that the program never crashes.
 
 src/plan.stet defines what it means to tie a motif, src/stagger.stet what staggered rows are, and
 src/recoloring.stet which changes are allowed.
@@ -168,7 +183,9 @@ src/recoloring.stet which changes are allowed.
 - What each of the four knots does. The proofs take that from a table, and the tests have a model of
   their own.
 - That the search finds a chart when there is one. Its verdicts are compared with trying every order
-  of the strings, on 800 small motifs.
+  of the strings, on 800 small motifs. So are those of the method that takes over when it's slow.
+- That a motif of the sizes above gets its verdict in time. Scripts run 75 mostly plain drawings
+  against a real clock.
 - The printed steps and the pictures, on 30 motifs of 3 to 14 strings and up to 102 rows, many with
   dots. Tests tie a bracelet from the text alone and from the chart's SVG alone, and expect the same
   one. They compare it with the chart's strings, the strings to cut, and the preview's knots, their
@@ -186,5 +203,9 @@ src/recoloring.stet which changes are allowed.
 - Reading `--keep`, printing the changes and saving NAME-nearest.txt. With the time running out at
   each stage, tests make the printed changes by hand, and compare the result with the saved motif,
   the printed steps and both pictures.
+- That an edited NAME-nearest.txt is refused and an untouched one is replaced, with random edits and
+  runs. Also that no other file changes when a run is refused, or when one of its files is the
+  drawing, by a symbolic or a hard link.
+- That following "Try --keep" never comes back to the same letters, on random small drawings.
 - That a kill, a power cut or a failing disk never leaves the three files of `--nearest` showing two
   bracelets.

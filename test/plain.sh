@@ -1,6 +1,6 @@
 #!/bin/sh
-# Runs the built program, $PROGRAM, on mostly plain drawings, which have to get their verdicts within
-# the default limit on a real clock.
+# Runs the built program, $PROGRAM, on mostly plain drawings, which have to get their verdicts
+# within the default limit on a real clock.
 set -eu
 . "$(dirname "$0")/helpers.sh"
 
