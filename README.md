@@ -184,8 +184,8 @@ src/recoloring.stet which changes are allowed.
   their own.
 - That the search finds a chart when there is one. Its verdicts are compared with trying every order
   of the strings, on 800 small motifs. So are those of the method that takes over when it's slow.
-- That a motif of the sizes above gets its verdict in time. Scripts run 75 mostly plain drawings
-  against a real clock.
+- That a motif of the sizes above gets its verdict in time. On a real clock, test/plain.sh runs
+  three mostly plain drawings, and slow/sizes.sh, which is run by hand, tries 72 random ones.
 - The printed steps and the pictures, on 30 motifs of 3 to 14 strings and up to 102 rows, many with
   dots. Tests tie a bracelet from the text alone and from the chart's SVG alone, and expect the same
   one. They compare it with the chart's strings, the strings to cut, and the preview's knots, their

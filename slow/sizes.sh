@@ -1,8 +1,9 @@
 #!/bin/sh
 # Runs the built program, $PROGRAM, on random drawings of the largest sizes that are promised a
 # verdict within the default limit. It's proved that a verdict is true, so this only asks for one.
+# It takes a minute, and writes to the current folder.
 set -eu
-. "$(dirname "$0")/helpers.sh"
+. "$(dirname "$0")/../test/helpers.sh"
 
 # Writes 40 rows of W on this many strings, with spots in these letters. Every other drawing is
 # mirrored, and every fourth has dots. The random numbers are the same with any awk.
