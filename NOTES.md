@@ -1,33 +1,24 @@
 # Notes
 
-## Open questions
-- Should an edited NAME-nearest.txt stop a `--nearest` run that wouldn't save it? For now it only
-  stops one that would. A drawing that can be tied, that no recoloring mends or that runs out of
-  time gets its usual answer, and the edited file is left alone.
-
 ## Rules that must always hold
 1. Each knot joins two neighboring strings, and shows the color of one that really enters it.
-2. If I follow the chart, I get the motif that I drew, with only the changes that I'm told of.
+2. The printed steps, the pictures and any saved motif all show one bracelet. If I tie it, I get my
+   drawing with exactly the changes that I'm told of, and none of those is to a kept knot.
 3. When I reach the end of the chart, the string colors are back in their starting order, so I can
    start again from the top.
-4. If I'm told that my motif is impossible, no starting order and no knots will tie it.
-5. A search that runs out of time says so, and is never reported as impossible.
-6. The chart, the preview and the printed steps all show the same bracelet.
-7. If my rows are equally long, I never get a chart or an "impossible" for a stagger that the
-   indents of two neighboring rows contradict.
-8. A motif whose indents don't contradict each other is read as its first two rows say, however
-   untidy the later indents are.
-9. With `--nearest`, the steps, the pictures and the saved motif are my drawing with exactly the
-   changes listed, and no kept knot is changed.
-10. If I'm told that the changes are the fewest, or that no recoloring will do, that's true.
-11. `--nearest` leaves my drawing and its own pictures alone, and a save that fails or is stopped
-    never leaves its three files showing different bracelets.
-12. With `--mirror`, a changed motif is always mirrored, even if time runs out.
-13. Without `--mirror`, a motif's answer owes nothing to mirroring, even if it's drawn mirrored.
-14. A motif of up to 40 rows gets a true verdict within the default limit, however much of it is
-    plain, if it has up to 8 strings in five colors, 10 in four or 12 in three.
-15. No run changes my drawing, or a motif that I've edited.
-16. Following "Try --keep" never brings me back to letters that I've already tried together.
+4. If I'm told that my motif is impossible, that the changes are the fewest or that no recoloring
+   will do, that's true, whatever the starting order and the knots. A search that runs out of time
+   says so, and is never reported as impossible.
+5. If my rows are equally long, they're staggered as the first two say, however untidy the later
+   indents are. But I never get a chart or an "impossible" for a stagger that the indents of two
+   neighboring rows contradict.
+6. No run changes my drawing or a motif that I've edited, and `--nearest` never saves a changed
+   motif over my drawing's own pictures. A save that fails or is stopped never leaves its files
+   showing different bracelets.
+7. With `--mirror`, a changed motif is always mirrored, even if time runs out.
+8. A motif of up to 40 rows gets a true verdict within the default limit, however much of it is
+   plain, if it has up to 8 strings in five colors, 10 in four or 12 in three.
+9. Following "Try --keep" never brings me back to letters that I've already tried together.
 
 ## Other rules
 - Shorter charts are tried first, and a chart ends at the first copy of the motif that brings the
@@ -60,7 +51,7 @@
 - A dot can come out differently in each copy of the motif within a chart.
 - A motif is refused if it has only dots, gives a letter a color twice or a see-through one, or uses
   two letters that have the same color.
-- Pictures replace those of the same name. A run that finds no chart saves and removes nothing.
-  One that's stopped while it saves can leave the preview empty, and with `--nearest` the chart too.
-  Two runs that save under one name at the same time don't take turns.
+- A run that finds no chart saves and removes nothing. One that's stopped while it saves can leave
+  the preview empty, and with `--nearest` the chart too. Two runs that save under one name at the
+  same time don't take turns.
 - The preview shows the chart at least three times, and at least 56 rows.

@@ -91,6 +91,8 @@ result. A drawing that can be tied gets the usual answer.
   replaces it if it's just as it was saved. Otherwise the run prints no steps, changes no file and
   exits with 4, until you rename or remove it. That goes for one from an earlier version too, which
   has no checksum.
+- An edited file only stops a run that would save it. A drawing that can be tied, that no recoloring
+  mends or that runs out of time gets its usual answer, and the file is left alone.
 - If time runs out before the fewest is certain, you get the best chart so far, and the first line
   says so. If it runs out later, a tie may have gone another way, or more knots may turn back.
 
