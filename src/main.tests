@@ -11,6 +11,27 @@ fn with_motif(text: Str, scene: fn()) {
   scenarios.run(main, autostart: false, files: [("motif.txt", text)], scene)
 }
 
+const key = """
+  An indented row skips the first string. After the last row, go back to row 1.
+  F   the left string knots twice and ends on the right
+  B   the right string knots twice and ends on the left
+  FB  the left string knots forward, then back, and stays left
+  BF  the right string knots backward, then forward, and stays right
+  """
+
+const saved_pictures = "Saved motif-chart.svg and motif-preview.svg"
+
+// What a run gives if it finds a chart.
+fn charted(steps: Str, saved: Str) -> CommandResult {
+  CommandResult { stdout: "{steps}\n\n{key}\n\n{saved}\n" }
+}
+
+fn expect_chart(text: Str, options: Str, steps: Str, saved: Str) {
+  with_motif(text, () => {
+    expect run_command("motif.txt {options}") == charted(steps, saved)
+  })
+}
+
 const chevron = """
   Y = gold
   R Y R
@@ -22,7 +43,7 @@ const chevron = """
   """
 
 test "a chevron gets the knots that every camper knows" with scenarios {
-  stdout = """
+  steps = """
     6 strings, repeating every 6 rows
     Strings: R: 2 red, B: 2 royalblue, Y: 2 gold
     Start, from the left: R B Y Y B R
@@ -33,18 +54,9 @@ test "a chevron gets the knots that every camper knows" with scenarios {
     Row 4:    F   B
     Row 5:  F   F   B
     Row 6:    F   B
-
-    An indented row skips the first string. After the last row, go back to row 1.
-    F   the left string knots twice and ends on the right
-    B   the right string knots twice and ends on the left
-    FB  the left string knots forward, then back, and stays left
-    BF  the right string knots backward, then forward, and stays right
-
-    Saved motif-chart.svg and motif-preview.svg
-
     """
 
-  with_motif(chevron, () => { expect run_command("motif.txt") == CommandResult { stdout } })
+  expect_chart(chevron, "", steps, saved_pictures)
 }
 
 test "pictures are named after the motif, and go in the folder that's asked for" with scenarios {
@@ -211,61 +223,65 @@ test "a motif whose indents contradict each other exits with 2, and saves nothin
   })
 }
 
-fn expect_chart(text: Str, heading: Str, rows: [Text]) {
-  with_motif(text, () => {
-    result = run_command("motif.txt")
-    expect result.exit_code == 0 and result.stderr == ""
-    expect result.stdout.starts_with("{heading}\n\n{rows.join("\n")}\n\n")
-  })
-}
-
 test "indents can be untidy or missing, and don't matter if the rows' lengths differ"
     with scenarios {
-  expect_chart(
-    " G R\nG W\n W B\nR G\n",
-    """
-      5 strings, repeating every 4 rows
-      Strings: R: 2 red, W: 1 white, G: 1 forestgreen, B: 1 royalblue
-      Start, from the left: R W G R B
-      """,
-    ["Row 1:    B   F", "Row 2:  BF  FB", "Row 3:    B   F", "Row 4:  FB  FB"],
-  )
-  expect_chart(
-    " R B\nR B\nR B\nR B\n",
-    """
-      5 strings, repeating every 4 rows
-      Strings: R: 2 red, B: 3 royalblue
-      Start, from the left: R B R B B
-      """,
-    ["Row 1:    B   B", "Row 2:  F   B", "Row 3:    F   B", "Row 4:  FB  BF"],
-  )
-  expect_chart(
-    "R B\nR B\nR B\nR B\n",
-    """
-      5 strings, repeating every 4 rows
-      Strings: R: 3 red, B: 2 royalblue
-      Start, from the left: R R B R B
-      """,
-    ["Row 1:  F   F", "Row 2:    F   B", "Row 3:  F   B", "Row 4:    FB  BF"],
-  )
-  expect_chart(
-    " R R\nB\n R R\n  B\n",
-    """
-      4 strings, repeating every 4 rows
-      Strings: R: 2 red, B: 2 royalblue
-      Start, from the left: R B R B
-      """,
-    ["Row 1:  F   F", "Row 2:    BF", "Row 3:  B   B", "Row 4:    FB"],
-  )
-}
+  (text, steps) = each(
+    (
+      " G R\nG W\n W B\nR G\n",
+      """
+        5 strings, repeating every 4 rows
+        Strings: R: 2 red, W: 1 white, G: 1 forestgreen, B: 1 royalblue
+        Start, from the left: R W G R B
 
-const key = """
-  An indented row skips the first string. After the last row, go back to row 1.
-  F   the left string knots twice and ends on the right
-  B   the right string knots twice and ends on the left
-  FB  the left string knots forward, then back, and stays left
-  BF  the right string knots backward, then forward, and stays right
-  """
+        Row 1:    B   F
+        Row 2:  BF  FB
+        Row 3:    B   F
+        Row 4:  FB  FB
+        """,
+    ),
+    (
+      " R B\nR B\nR B\nR B\n",
+      """
+        5 strings, repeating every 4 rows
+        Strings: R: 2 red, B: 3 royalblue
+        Start, from the left: R B R B B
+
+        Row 1:    B   B
+        Row 2:  F   B
+        Row 3:    F   B
+        Row 4:  FB  BF
+        """,
+    ),
+    (
+      "R B\nR B\nR B\nR B\n",
+      """
+        5 strings, repeating every 4 rows
+        Strings: R: 3 red, B: 2 royalblue
+        Start, from the left: R R B R B
+
+        Row 1:  F   F
+        Row 2:    F   B
+        Row 3:  F   B
+        Row 4:    FB  BF
+        """,
+    ),
+    (
+      " R R\nB\n R R\n  B\n",
+      """
+        4 strings, repeating every 4 rows
+        Strings: R: 2 red, B: 2 royalblue
+        Start, from the left: R B R B
+
+        Row 1:  F   F
+        Row 2:    BF
+        Row 3:  B   B
+        Row 4:    FB
+        """,
+    ),
+  )
+
+  expect_chart(text, "", steps, saved_pictures)
+}
 
 const nearest_files: List<Text> = [
   "motif-nearest.txt", "motif-nearest-chart.svg", "motif-nearest-preview.svg",
@@ -315,24 +331,15 @@ test "the nearest motif is charted and saved, and a plain run on it gives the sa
   with_motif(tulip, () => {
     for file in own_pictures { scenarios.write_file(file, "earlier") }
     for file in nearest_files { scenarios.write_file(file, seal.add_to("earlier")) }
-    expect run_command("motif.txt --nearest")
-      == CommandResult { stdout: "{changes}\n\n{steps}\n\n{key}\n\n{saved_nearest}\n" }
+    expect run_command("motif.txt --nearest") == charted("{changes}\n\n{steps}", saved_nearest)
     expect read_file("motif-nearest.txt")
       == seal.add_to(tulip.trim_prefix("# A tulip\n").replace(" R R R\n", " W R R\n") + "\n")
     expect read_file("motif.txt") == tulip
       and own_pictures.all(file => read_file(file) == "earlier")
 
     saved = "Saved motif-nearest-chart.svg and motif-nearest-preview.svg in plain"
-    expect run_command("motif-nearest.txt -o plain")
-      == CommandResult { stdout: "{steps}\n\n{key}\n\n{saved}\n" }
+    expect run_command("motif-nearest.txt -o plain") == charted(steps, saved)
     for file in nearest_files[1..] { expect read_file(file) == read_file("plain/{file}") }
-  })
-}
-
-fn expect_printed(text: Str, options: Str, steps: Str, saved: Str) {
-  with_motif(text, () => {
-    expect run_command("motif.txt {options}")
-      == CommandResult { stdout: "{steps}\n\n{key}\n\n{saved}\n" }
   })
 }
 
@@ -358,7 +365,7 @@ test "a letter that the nearest motif loses is named" with scenarios {
     Row 8:    FB  F   BF
     """
 
-  expect_printed(poppy, "--nearest", steps, saved_nearest)
+  expect_chart(poppy, "--nearest", steps, saved_nearest)
 }
 
 test "the nearest motif may take two copies to repeat" with scenarios {
@@ -380,7 +387,7 @@ test "the nearest motif may take two copies to repeat" with scenarios {
     Row 8:    B   B
     """
 
-  expect_printed("W W B\n B B\nW . W\n R R", "--nearest", steps, saved_nearest)
+  expect_chart("W W B\n B B\nW . W\n R R", "--nearest", steps, saved_nearest)
 }
 
 test "a drawing that can be tied, or has no verdict yet, gets the usual answer" with scenarios {
@@ -412,7 +419,7 @@ test "knots that are kept stay as drawn" with scenarios {
     """
 
   options = "--nearest --keep {each("k", "K", "Kk")} --out pictures"
-  expect_printed(poppy, options, steps, "{saved_nearest} in pictures")
+  expect_chart(poppy, options, steps, "{saved_nearest} in pictures")
 }
 
 test "if no recoloring will do, it exits with 1 and saves nothing" with scenarios {
@@ -442,7 +449,7 @@ test "keeping knots makes no difference to a drawing that can be tied" with scen
     Row 8:    FB  F   BF
     """
 
-  expect_printed(daisy, "--nearest --keep Y", steps, "Saved motif-chart.svg and motif-preview.svg")
+  expect_chart(daisy, "--nearest --keep Y", steps, "Saved motif-chart.svg and motif-preview.svg")
 }
 
 test "a mistake in --keep exits with 2, even if the drawing can be tied" with scenarios {
@@ -585,8 +592,7 @@ test "with --mirror, twins change together, and the saved motif is mirrored" wit
     """
 
   with_motif(bow, () => {
-    expect run_command("motif.txt --nearest --mirror")
-      == CommandResult { stdout: "{steps}\n\n{key}\n\n{saved_nearest}\n" }
+    expect run_command("motif.txt --nearest --mirror") == charted(steps, saved_nearest)
     expect read_file("motif-nearest.txt") == seal.add_to(bow.replace("B B B B", "B R R B") + "\n")
   })
 }
@@ -609,7 +615,7 @@ test "without --mirror, a mirrored drawing may change on one side alone" with sc
     Row 6:    B   F   F
     """
 
-  expect_printed(bow, "--nearest", steps, saved_nearest)
+  expect_chart(bow, "--nearest", steps, saved_nearest)
 }
 
 test "a middle knot is its own twin, and twins may differ in case" with scenarios {
@@ -632,7 +638,7 @@ test "a middle knot is its own twin, and twins may differ in case" with scenario
     """
 
   kite = "R = crimson\nR R R R\n R B R\nb r R B\n B R B\nW W W W\n W R W"
-  expect_printed(kite, "--nearest --mirror --out pictures", steps, "{saved_nearest} in pictures")
+  expect_chart(kite, "--nearest --mirror --out pictures", steps, "{saved_nearest} in pictures")
 }
 
 test "--mirror works with --keep and with dots" with scenarios {
@@ -656,7 +662,7 @@ test "--mirror works with --keep and with dots" with scenarios {
     """
 
   flag = ". R .\n W W\nR R R\n R R\nR R R\n B B\nB R B\n R R"
-  expect_printed(flag, "--mirror --nearest --keep W", steps, saved_nearest)
+  expect_chart(flag, "--mirror --nearest --keep W", steps, saved_nearest)
 }
 
 fn first_line(options: Str) -> Text { run_command("motif.txt {options}").stdout.lines()[0] }
@@ -791,8 +797,7 @@ test "a nearest motif that was touched up is left alone, and can be charted" wit
     expect_refusal("motif.txt --nearest", edited_message("motif-nearest.txt"))
 
     saved = "Saved motif-nearest-chart.svg and motif-nearest-preview.svg"
-    expect run_command("motif-nearest.txt")
-      == CommandResult { stdout: "{steps}\n\n{key}\n\n{saved}\n" }
+    expect run_command("motif-nearest.txt") == charted(steps, saved)
   })
 }
 
@@ -915,7 +920,7 @@ test "with nothing kept, the advice is to keep the lost letter" with scenarios {
     Row 10:    FB  B
     """
 
-  expect_printed(beads, "--nearest", steps, saved_nearest)
+  expect_chart(beads, "--nearest", steps, saved_nearest)
 }
 
 test "the advice includes a letter that's kept already" with scenarios {
@@ -940,7 +945,7 @@ test "the advice includes a letter that's kept already" with scenarios {
     Row 10:    FB  B
     """
 
-  expect_printed(beads, "--nearest --keep R", steps, saved_nearest)
+  expect_chart(beads, "--nearest --keep R", steps, saved_nearest)
 }
 
 test "the advice gives each letter once, in capitals and by the alphabet" with scenarios {
@@ -965,7 +970,7 @@ test "the advice gives each letter once, in capitals and by the alphabet" with s
     Row 10:    FB  B
     """
 
-  expect_printed(beads, "--nearest --keep r --keep GR", steps, saved_nearest)
+  expect_chart(beads, "--nearest --keep r --keep GR", steps, saved_nearest)
 }
 
 // Follows each piece of advice, and each that follows from that. Returns the most runs in a row.
