@@ -19,6 +19,7 @@ const key = """
   BF  the right string knots backward, then forward, and stays right
   """
 
+const pictures: List<Text> = ["motif-chart.svg", "motif-preview.svg"]
 const saved_pictures = "Saved motif-chart.svg and motif-preview.svg"
 
 // What a run gives if it finds a chart.
@@ -69,7 +70,8 @@ test "pictures are named after the motif, and go in the folder that's asked for"
   })
 }
 
-// The tests of those three modules tie the bracelet from what each of them makes of this chart.
+// instructions.tests, chart_picture.tests and preview.tests check that what each of those modules
+// makes of a chart shows its bracelet. So this only has to show that they get the same chart.
 test "the steps and both pictures are of one chart, and replace earlier pictures" with scenarios {
   sample = each(samples.all().last_items(4))
   (found, palette) = (sample.chart(), sample.palette())
@@ -100,24 +102,25 @@ test "a disk that fills up doesn't leave the new chart with an earlier preview" 
   })
 }
 
-// Which motif each picture shows, leaving out any that's missing or empty.
-fn motifs_in_pictures() -> List<Text> {
-  ["chart", "preview"].filter_map(kind => {
-    picture = read_file("motif-{kind}.svg") else ""
-    if picture.is_empty() { return none }
-    expect picture.ends_with("</svg>\n")
-    Text(if picture.contains("#ff0000") { "red" } else { "yellow" })
+// Whether each file has red in it, leaving out any that's missing or empty.
+fn red_in(files: [Text]) -> List<Bool> {
+  files.filter_map(file => {
+    contents = read_file(file) else ""
+    if contents.is_empty() { return none }
+    if file.ends_with(".txt") { return contents.contains("R") }
+    expect contents.ends_with("</svg>\n")
+    contents.contains("#ff0000")
   })
 }
 
 test "whatever stops a run, the pictures are never of two bracelets" with scenarios {
   with_motif("R\n R", () => {
-    expect run_command("motif.txt").exit_code == 0 and motifs_in_pictures() == ["red", "red"]
+    expect run_command("motif.txt").exit_code == 0 and red_in(pictures) == [true, true]
     scenarios.write_file("motif.txt", "Y\n Y")
     result = simulate(() => run_command("motif.txt"))
-    expect Set.of(motifs_in_pictures()).size <= 1
+    expect Set.of(red_in(pictures)).size <= 1
     if result.exit_code != 0 { expect run_command("motif.txt").exit_code == 0 }
-    expect motifs_in_pictures() == ["yellow", "yellow"]
+    expect red_in(pictures) == [false, false]
   })
 }
 
@@ -173,9 +176,13 @@ fn main_with_ticking_clock() -> u8 {
   with Clock = TickingClock { time: Clock.monotonic() } { main() }
 }
 
+fn with_ticking_clock(text: Str, scene: fn()) {
+  scenarios.run(main_with_ticking_clock, autostart: false, files: [("motif.txt", text)], scene)
+}
+
 test "a verdict stands if the time runs out while it's being tidied" with scenarios {
   (text, verdict) = each((chevron, 0), ("R\n R\nG\n G\nB\n B\nY\n Y", 1))
-  scenarios.run(main_with_ticking_clock, autostart: false, files: [("motif.txt", text)], () => {
+  with_ticking_clock(text, () => {
     var limit = 0ms, first = run_command("motif.txt --time 0s")
     while first.exit_code == 3 {
       expect first.stdout.starts_with("Out of time") and read_file("motif-chart.svg") is none
@@ -327,15 +334,13 @@ test "the nearest motif is charted and saved, and a plain run on it gives the sa
     Row 10:    FB  F   BF
     """
 
-  own_pictures = ["motif-chart.svg", "motif-preview.svg"]
   with_motif(tulip, () => {
-    for file in own_pictures { scenarios.write_file(file, "earlier") }
+    for file in pictures { scenarios.write_file(file, "earlier") }
     for file in nearest_files { scenarios.write_file(file, seal.add_to("earlier")) }
     expect run_command("motif.txt --nearest") == charted("{changes}\n\n{steps}", saved_nearest)
     expect read_file("motif-nearest.txt")
       == seal.add_to(tulip.trim_prefix("# A tulip\n").replace(" R R R\n", " W R R\n") + "\n")
-    expect read_file("motif.txt") == tulip
-      and own_pictures.all(file => read_file(file) == "earlier")
+    expect read_file("motif.txt") == tulip and pictures.all(file => read_file(file) == "earlier")
 
     saved = "Saved motif-nearest-chart.svg and motif-nearest-preview.svg in plain"
     expect run_command("motif-nearest.txt -o plain") == charted(steps, saved)
@@ -472,26 +477,34 @@ test "a mistake in --keep exits with 2, even if the drawing can be tied" with sc
   })
 }
 
+// Runs `--nearest --keep A` with a longer limit each time, until the fewest changes are certain.
+// Returns the stages that its answers went through, and calls `check_saved` after each chart.
+fn stages_as_time_grows(drawing: Str, options: Str, check_saved: fn()) -> List<Text> {
+  var limit = 0ms, stages = List<Text>()
+  while not stages.has("fewest") {
+    result = run_command("motif.txt --nearest {options} --keep A --time {limit}")
+    if result.exit_code == 3 {
+      stages.push(stage_of_timeout(result.stdout, limit))
+      expect nearest_files.all(file => read_file(file) is none)
+    } else {
+      expect result.exit_code == 0
+      stages.push(stage_of_remedy(result.stdout, drawing))
+      check_saved()
+    }
+
+    limit += 1ms * (1 + limit.ms() / 16)
+  }
+
+  stages.dedup()
+  stages
+}
+
 test "wherever the time runs out, the nearest motif's steps and files are as it says"
     with scenarios {
   text = "A A\n B\nC C\n D\nA B\n C\nD A\n B\n"
-  scenarios.run(main_with_ticking_clock, autostart: false, files: [("motif.txt", text)], () => {
-    var limit = 0ms, stages = List<Text>()
-    while not stages.has("fewest") {
-      result = run_command("motif.txt --nearest --keep A --time {limit}")
-      if result.exit_code == 3 {
-        stages.push(stage_of_timeout(result.stdout, limit))
-        expect nearest_files.all(file => read_file(file) is none)
-      } else {
-        expect result.exit_code == 0
-        stages.push(stage_of_remedy(result.stdout, text))
-      }
-
-      limit += 1ms * (1 + limit.ms() / 16)
-    }
-
-    stages.dedup()
-    expect stages == ["no verdict", "no chart", "best so far", "fewest"]
+  with_ticking_clock(text, () => {
+    expect stages_as_time_grows(text, "", () => {})
+      == ["no verdict", "no chart", "best so far", "fewest"]
   })
 }
 
@@ -543,24 +556,15 @@ fn plan_in(stdout: Str) -> Plan {
   plan
 }
 
-// Whether each of the three files has red in it, leaving out any that's missing or empty.
-fn red_in_nearest_files() -> List<Bool> {
-  nearest_files.filter_map(file => {
-    contents = read_file(file) else ""
-    if contents.is_empty() { return none }
-    contents.contains(if file.ends_with(".txt") { "R" } else { "#ff0000" })
-  })
-}
-
 test "whatever stops a run, the nearest motif's files are never of two bracelets" with scenarios {
   with_motif("R\n G\nB\n Y", () => {
     expect run_command("motif.txt --nearest --keep R").exit_code == 0
-    expect red_in_nearest_files() == [true, true, true]
+    expect red_in(nearest_files) == [true, true, true]
     scenarios.write_file("motif.txt", "K\n G\nB\n Y")
     result = simulate(() => run_command("motif.txt --nearest"))
-    expect Set.of(red_in_nearest_files()).size <= 1
+    expect Set.of(red_in(nearest_files)).size <= 1
     if result.exit_code != 0 { expect run_command("motif.txt --nearest").exit_code == 0 }
-    expect red_in_nearest_files() == [false, false, false]
+    expect red_in(nearest_files) == [false, false, false]
   })
 }
 
@@ -692,24 +696,12 @@ test "--mirror only says that no recoloring will do if no lopsided one will" wit
 
 test "wherever the time runs out, the motif that --mirror saves is mirrored" with scenarios {
   text = "A A\n B\nB B\n C\nD D\n B\n"
-  scenarios.run(main_with_ticking_clock, autostart: false, files: [("motif.txt", text)], () => {
-    var limit = 0ms, stages = List<Text>()
-    while not stages.has("fewest") {
-      result = run_command("motif.txt --nearest --mirror --keep A --time {limit}")
-      if result.exit_code == 3 {
-        stages.push(stage_of_timeout(result.stdout, limit))
-        expect nearest_files.all(file => read_file(file) is none)
-      } else {
-        expect result.exit_code == 0
-        stages.push(stage_of_remedy(result.stdout, text))
-        saved = read_file("motif-nearest.txt") else panic("not saved")
-        expect saved.lines()[1..].all(row => row.words().list() == row.words().list().reversed())
-      }
+  with_ticking_clock(text, () => {
+    stages = stages_as_time_grows(text, "--mirror", () => {
+      saved = read_file("motif-nearest.txt") else panic("not saved")
+      expect saved.lines()[1..].all(row => row.words().list() == row.words().list().reversed())
+    })
 
-      limit += 1ms * (1 + limit.ms() / 16)
-    }
-
-    stages.dedup()
     expect stages == ["no verdict", "no chart", "best so far", "fewest if mirrored", "fewest"]
   })
 }
