@@ -1,9 +1,9 @@
 import random
-import ./brute_force { Drawing }
 import ./color
 import ./motif { Motif }
 import ./motif_file
-import ./ticking { TickingClock }
+import ./testing/brute_force { Drawing }
+import ./testing/ticking { TickingClock }
 
 fn clash_in(drawn: Motif, limit: Duration) -> Motif {
   :impossible(untieable) = search.find_chart(drawn, Deadline.after(1s)) else panic("it has a chart")

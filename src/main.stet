@@ -247,7 +247,7 @@ fn print(text: Str) {
   io.with_stdout(add => add(text)) catch e { fail Failure { exit: :write_failed, message: "{e}" } }
 }
 
-fn main() -> u8 {
+pub fn main() -> u8 {
   options = cli.read<Options>("knots") catch e { return cli.report(e) }
   exit = run(options) catch failure {
     return io.report(failure.exit.code, "knots: {system.unquoted_line(failure.message)}")

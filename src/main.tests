@@ -2,46 +2,14 @@
 import file_details
 import random
 import server/scenarios { CommandResult, read_file, run_command }
-import ./brute_force { Drawing }
 import ./plan { Knot, Plan }
-import ./samples
-import ./ticking { TickingClock }
-
-fn with_motif(text: Str, scene: fn()) {
-  scenarios.run(main, autostart: false, files: [("motif.txt", text)], scene)
+import ./testing/brute_force { Drawing }
+import ./testing/command {
+  charted, expect_chart, nearest_files, pictures, saved_nearest, saved_pictures, with_motif,
 }
-
-const key = """
-  An indented row skips the first string. After the last row, go back to row 1.
-  F   the left string knots twice and ends on the right
-  B   the right string knots twice and ends on the left
-  FB  the left string knots forward, then back, and stays left
-  BF  the right string knots backward, then forward, and stays right
-  """
-
-const pictures: List<Text> = ["motif-chart.svg", "motif-preview.svg"]
-const saved_pictures = "Saved motif-chart.svg and motif-preview.svg"
-
-// What a run gives if it finds a chart.
-fn charted(steps: Str, saved: Str) -> CommandResult {
-  CommandResult { stdout: "{steps}\n\n{key}\n\n{saved}\n" }
-}
-
-fn expect_chart(text: Str, options: Str, steps: Str, saved: Str) {
-  with_motif(text, () => {
-    expect run_command("motif.txt {options}") == charted(steps, saved)
-  })
-}
-
-const chevron = """
-  Y = gold
-  R Y R
-   R R
-  B R B
-   B B
-  Y B Y
-   Y Y
-  """
+import ./testing/drawings { beads, bow, chevron, daisy, four_colors_on_three_strings, poppy, tulip }
+import ./testing/samples
+import ./testing/ticking { TickingClock }
 
 test "a chevron gets the knots that every camper knows" with scenarios {
   steps = """
@@ -130,8 +98,6 @@ test "a chart says when it goes through the motif more than once" with scenarios
       == "6 strings, repeating every 8 rows (the motif 2 times)"
   })
 }
-
-const four_colors_on_three_strings = "R\n G\nB\n Y"
 
 test "an impossible motif exits with 1" with scenarios {
   with_motif(four_colors_on_three_strings, () => {
@@ -290,30 +256,6 @@ test "indents can be untidy or missing, and don't matter if the rows' lengths di
   expect_chart(text, "", steps, saved_pictures)
 }
 
-const nearest_files: List<Text> = [
-  "motif-nearest.txt", "motif-nearest-chart.svg", "motif-nearest-preview.svg",
-]
-
-const saved_nearest =
-  "Saved motif-nearest.txt, motif-nearest-chart.svg and motif-nearest-preview.svg"
-
-const tulip = """
-  # A tulip
-  R = crimson
-  W = #fff3dc
-
-  W W W W
-   W R W
-  W R R W
-   R R R
-  W R R W
-   W G W
-  W G G W
-   W G W
-  W W W W
-   W W W
-  """
-
 test "the nearest motif is charted and saved, and a plain run on it gives the same" with scenarios {
   changes =
     "Impossible as drawn. Changed 1 knot, the fewest that will do:\n" + "Row 4, knot 1: R becomes W"
@@ -347,8 +289,6 @@ test "the nearest motif is charted and saved, and a plain run on it gives the sa
     for file in nearest_files[1..] { expect read_file(file) == read_file("plain/{file}") }
   })
 }
-
-const poppy = "G G G G\n G R G\nR R R R\n R K R\nR R R R\n G R G\nG G G G\n G G G"
 
 test "a letter that the nearest motif loses is named" with scenarios {
   steps = """
@@ -435,8 +375,6 @@ test "if no recoloring will do, it exits with 1 and saves nothing" with scenario
     expect nearest_files.all(file => read_file(file) is none)
   })
 }
-
-const daisy = "B B B B\n B W B\nB W W B\n W Y W\nB W W B\n B W B\nB B B B\n B B B"
 
 test "keeping knots makes no difference to a drawing that can be tied" with scenarios {
   steps = """
@@ -574,8 +512,6 @@ test "a nearest motif that can't be saved exits with 4, and prints no steps" wit
     expect result.exit_code == 4 and result.stdout == "" and result.stderr.contains("motif.txt")
   })
 }
-
-const bow = "W R R W\n B R B\nB B B B\n B R B\nW W W W\n W R W"
 
 test "with --mirror, twins change together, and the saved motif is mirrored" with scenarios {
   steps = """
@@ -751,8 +687,6 @@ test "--help describes --mirror" with scenarios {
     expect run_command("--help").stdout.contains("--mirror          with --nearest,")
   })
 }
-
-const beads = "W W W\n W W\nW R W\n W W\nW G W\n W W\nW B W\n W W\nW Y W\n W W\n"
 
 fn all_files() -> Map<Text, List<u8>> { scenarios.main_host().edit_disk(disk => copy disk.files) }
 

@@ -1,9 +1,9 @@
 import random
-import ./brute_force { Drawing, Edit }
 import ./color { Color }
 import ./motif { Motif }
 import ./motif_file
-import ./ticking { TickingClock }
+import ./testing/brute_force { Drawing, Edit }
+import ./testing/ticking { TickingClock }
 
 fn verdict_on(motif: Motif) -> Untieable {
   :impossible(untieable) = search.find_chart(motif, Deadline.after(1s)) else panic("it has a chart")

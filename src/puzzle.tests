@@ -1,9 +1,9 @@
 import random
-import ./brute_force { Drawing }
 import ./color_set { ColorSet }
 import ./motif_file
 import ./patience { Patience }
 import ./solver { Solver }
+import ./testing/brute_force { Drawing }
 
 fn loop_puzzle(original: Original, copies: Size) -> Puzzle {
   Puzzle(original, Network.looped(original.motif, copies), Deadline.after(1s))

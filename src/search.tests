@@ -1,8 +1,8 @@
 import random
-import ./brute_force { Drawing }
 import ./color { Color }
 import ./motif_file
-import ./ticking { TickingClock }
+import ./testing/brute_force { Drawing }
+import ./testing/ticking { TickingClock }
 
 fn search(rows: Str) -> Outcome { find_chart(motif_file.parse(rows).motif, Deadline.after(1s)) }
 

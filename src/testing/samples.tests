@@ -1,11 +1,11 @@
 // Motifs for the tests of the steps and the pictures, a model that ties them, and a way to read the
 // pictures back.
 import random
-import ./chart { Chart }
-import ./color { Palette }
-import ./deadline { Deadline }
-import ./motif_file
-import ./search
+import ../chart { Chart }
+import ../color { Palette }
+import ../deadline { Deadline }
+import ../motif_file
+import ../search
 
 // Each row has a letter or a dot for each knot.
 pub data Sample { strings: Int, is_indented: Bool = false, rows: List<Text> }
