@@ -1,7 +1,7 @@
 // Runs with no options: a chart, a clash or a mistake. end_to_end/ has the command's other tests.
 import server/scenarios { CommandResult, read_file, run_command }
 import ./testing/command { expect_chart, saved_pictures, with_motif }
-import ./testing/drawings { chevron, four_colors_on_three_strings }
+import ./testing/drawings { chevron, four_colors_on_three_strings, poppy }
 
 test "a chevron gets the knots that every camper knows" with scenarios {
   steps = """
@@ -69,12 +69,40 @@ test "a clash has dots for the knots that don't matter, and pictures are left al
   })
 }
 
+test "a clash is staggered as the drawing is" with scenarios {
+  stdout = """
+    Impossible: no starting order and no knots make this motif repeat.
+    These knots clash, whatever the others are. Change at least one, or make it a dot:
+
+    Row 1:  . . . .
+    Row 2:   . . .
+    Row 3:  . . . .
+    Row 4:   . K .
+    Row 5:  R R R R
+    Row 6:   . . .
+    Row 7:  G G G G
+    Row 8:   . . .
+
+    """
+
+  with_motif(poppy, () => {
+    expect run_command("motif.txt") == CommandResult { exit_code: 1, stdout }
+  })
+}
+
 test "a motif that can't be read exits with 2" with scenarios {
   with_motif("RRR\nR\n", () => {
     stderr = "knots: motif.txt: line 2: neighboring rows can differ by one knot at most\n"
     expect run_command("motif.txt") == CommandResult { exit_code: 2, stderr }
     expect run_command("lost")
       == CommandResult { exit_code: 2, stderr: "knots: \"lost\": no such file or folder\n" }
+  })
+}
+
+test "two letters of one color exit with 2" with scenarios {
+  with_motif("B = #f00\nR B R\n B B\n", () => {
+    stderr = "knots: motif.txt: R and B are the same color: use one letter for both\n"
+    expect run_command("motif.txt") == CommandResult { exit_code: 2, stderr }
   })
 }
 

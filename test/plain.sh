@@ -31,12 +31,6 @@ for name in flower spots; do
   [ $(($(grep '^Row' out | tr -cd . | wc -c) * 2)) -gt "$(tr -cd A-Z < $name.txt | wc -c)" ]
 done
 
-expect_exit 0 buds.txt
-expect_line '^12 strings, repeating every '
-mv out without
-expect_exit 0 buds.txt --nearest
-cmp out without
-
 expect_exit 1 flower.txt --nearest --keep GRWY
 expect_line '^Impossible: with those knots kept, no recoloring makes this motif repeat.$'
 
@@ -142,4 +136,95 @@ Row 29:  B   B   B
 Row 30:    BF  BF
 Row 31:  FB  FB  FB
 Row 32:    BF  BF
+END
+
+expect_exit 0 buds.txt
+mv out without
+expect_exit 0 buds.txt --nearest
+cmp out without
+expect_steps <<'END'
+12 strings, repeating every 80 rows (the motif 2 times)
+Strings: B: 4 royalblue, W: 6 white, Y: 2 yellow
+Start, from the left: B W Y W B W Y W B W B W
+
+Row  1:  BF  B   B   B   B   B
+Row  2:    F   B   BF  BF  BF
+Row  3:  B   F   F   BF  F   F
+Row  4:    BF  B   BF  B   FB
+Row  5:  F   F   F   F   BF  B
+Row  6:    FB  FB  FB  FB  B
+Row  7:  BF  BF  BF  BF  BF  F
+Row  8:    FB  FB  FB  FB  FB
+Row  9:  B   B   B   B   B   B
+Row 10:    BF  BF  BF  BF  BF
+Row 11:  F   F   F   F   F   F
+Row 12:    FB  FB  FB  FB  FB
+Row 13:  B   B   B   B   B   BF
+Row 14:    F   B   BF  BF  BF
+Row 15:  F   BF  FB  BF  FB  B
+Row 16:    F   F   BF  BF  BF
+Row 17:  F   F   F   F   F   F
+Row 18:    FB  FB  FB  FB  FB
+Row 19:  B   B   B   B   B   B
+Row 20:    BF  BF  BF  BF  BF
+Row 21:  F   F   F   F   F   F
+Row 22:    FB  FB  FB  FB  FB
+Row 23:  B   B   B   B   B   B
+Row 24:    BF  BF  BF  BF  BF
+Row 25:  F   F   F   F   F   F
+Row 26:    FB  FB  FB  FB  FB
+Row 27:  B   B   B   B   B   B
+Row 28:    BF  BF  BF  BF  BF
+Row 29:  F   F   F   F   F   F
+Row 30:    FB  FB  FB  FB  FB
+Row 31:  B   B   B   B   B   B
+Row 32:    BF  BF  BF  BF  BF
+Row 33:  F   F   F   F   F   F
+Row 34:    FB  FB  FB  FB  FB
+Row 35:  B   B   B   B   B   B
+Row 36:    BF  BF  BF  BF  BF
+Row 37:  F   F   F   F   F   F
+Row 38:    FB  FB  FB  FB  FB
+Row 39:  B   B   B   B   B   B
+Row 40:    BF  BF  BF  BF  BF
+Row 41:  F   F   F   F   F   F
+Row 42:    FB  FB  FB  F   F
+Row 43:  B   B   FB  B   FB  B
+Row 44:    BF  F   FB  F   B
+Row 45:  F   F   B   B   B   B
+Row 46:    FB  F   BF  BF  BF
+Row 47:  B   B   FB  FB  FB  FB
+Row 48:    BF  BF  BF  BF  BF
+Row 49:  F   F   F   F   F   F
+Row 50:    FB  FB  FB  FB  FB
+Row 51:  B   B   B   B   B   B
+Row 52:    BF  BF  BF  BF  BF
+Row 53:  FB  F   F   F   F   F
+Row 54:    FB  FB  F   F   B
+Row 55:  F   BF  FB  BF  FB  B
+Row 56:    FB  FB  B   B   B
+Row 57:  B   B   B   B   B   B
+Row 58:    BF  BF  BF  BF  BF
+Row 59:  F   F   F   F   F   F
+Row 60:    FB  FB  FB  FB  FB
+Row 61:  B   B   B   B   B   B
+Row 62:    BF  BF  BF  BF  BF
+Row 63:  F   F   F   F   F   F
+Row 64:    FB  FB  FB  FB  FB
+Row 65:  B   B   B   B   B   B
+Row 66:    BF  BF  BF  BF  BF
+Row 67:  F   F   F   F   F   F
+Row 68:    FB  FB  FB  FB  FB
+Row 69:  B   B   B   B   B   B
+Row 70:    BF  BF  BF  BF  BF
+Row 71:  F   F   F   F   F   F
+Row 72:    FB  FB  FB  FB  FB
+Row 73:  B   B   B   B   B   B
+Row 74:    BF  BF  BF  BF  BF
+Row 75:  F   F   F   F   F   F
+Row 76:    FB  FB  FB  FB  FB
+Row 77:  B   B   B   B   B   B
+Row 78:    BF  BF  BF  BF  BF
+Row 79:  F   F   F   F   F   F
+Row 80:    FB  FB  FB  FB  FB
 END

@@ -118,6 +118,28 @@ test "changes aren't called the fewest that will do if a lopsided motif takes fe
   })
 }
 
+test "the fewest changes that keep a drawing mirrored are charted like any others" with scenarios {
+  steps = """
+    Impossible as drawn. Changed 2 knots, the fewest that keep it mirrored:
+    Row 4, knot 1: Y becomes R
+    Row 4, knot 2: Y becomes R
+
+    6 strings, repeating every 6 rows
+    Strings: R: 2 red, W: 2 white, B: 1 royalblue, Y: 1 yellow
+    Start, from the left: R W B Y W R
+
+    Row 1:  BF  F   FB
+    Row 2:    FB  BF
+    Row 3:  F   F   B
+    Row 4:    FB  BF
+    Row 5:  B   FB  F
+    Row 6:    FB  BF
+    """
+
+  totem = "W B W\n W W\nR Y R\n Y Y\nR B R\n W W\n"
+  expect_chart(totem, "--nearest --mirror", steps, saved_nearest)
+}
+
 test "--mirror only says that no recoloring will do if no lopsided one will" with scenarios {
   with_motif("G Y Y G\n G K G\nY B B Y\n W B W", () => {
     for (keep, kind) in [("GYKW", "mirrored recoloring"), ("GYKWB", "recoloring")] {

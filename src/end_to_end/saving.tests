@@ -6,8 +6,8 @@ import ../chart_picture
 import ../instructions
 import ../main
 import ../preview
-import ../testing/command { charted, nearest_files, pictures, with_motif }
-import ../testing/drawings { beads, chevron, four_colors_on_three_strings, tulip }
+import ../testing/command { charted, nearest_files, pictures, saved_pictures, with_motif }
+import ../testing/drawings { beads, chevron, dots, four_colors_on_three_strings, tulip }
 import ../testing/samples
 
 test "pictures are named after the motif, and go in the folder that's asked for" with scenarios {
@@ -17,6 +17,26 @@ test "pictures are named after the motif, and go in the folder that's asked for"
       picture = read_file("camp/ana/motif-{kind}.svg") else panic("not saved")
       expect picture.contains("{kind}</title>") and picture.contains("#ffd700")
     }
+  })
+}
+
+test "a drawing with dots gets its steps, and just its two pictures are saved" with scenarios {
+  steps = """
+    6 strings, repeating every 4 rows
+    Strings: W: 3 #fff3dc, R: 2 red, B: 1 royalblue
+    Start, from the left: W R W B W R
+
+    Row 1:  B   F   B
+    Row 2:    FB  FB
+    Row 3:  F   F   B
+    Row 4:    BF  BF
+    """
+
+  with_motif(dots, () => {
+    expect run_command("motif.txt --out camp/pictures")
+      == charted(steps, "{saved_pictures} in camp/pictures")
+    expect all_files().keys().sorted()
+      == ["camp/pictures/motif-chart.svg", "camp/pictures/motif-preview.svg", "motif.txt"]
   })
 }
 
@@ -126,6 +146,22 @@ test "a nearest motif that was touched up is left alone, and can be charted" wit
 
     saved = "Saved motif-nearest-chart.svg and motif-nearest-preview.svg"
     expect run_command("motif-nearest.txt") == charted(steps, saved)
+  })
+}
+
+test "an edited nearest motif doesn't stop a run that wouldn't save it" with scenarios {
+  (text, options, exit_code) = each(
+    (chevron.trim_prefix("Y = gold\n"), "", 0),
+    (beads, "--keep WRGBY", 1),
+    (beads, "--time 0s", 3),
+  )
+
+  with_motif(text, () => {
+    usual = run_command("motif.txt --nearest {options}")
+    edited = "# My own\nR R\n B\n"
+    scenarios.write_file("motif-nearest.txt", edited)
+    expect run_command("motif.txt --nearest {options}") == usual and usual.exit_code == exit_code
+    expect read_file("motif-nearest.txt") == edited
   })
 }
 

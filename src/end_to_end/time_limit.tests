@@ -8,12 +8,12 @@ import ../motif_file
 import ../plan { Knot, Plan }
 import ../preview
 import ../testing/command { nearest_files, with_motif }
-import ../testing/drawings { chevron, four_colors_on_three_strings }
+import ../testing/drawings { chevron, dots, four_colors_on_three_strings }
 import ../testing/samples
 import ../testing/ticking { TickingClock }
 
 test "a search with no time gives no verdict, and exits with 3" with scenarios {
-  with_motif(each(chevron, four_colors_on_three_strings), () => {
+  with_motif(each(chevron, dots, four_colors_on_three_strings), () => {
     stdout = "Out of time after 0s. The motif may still have a chart: try a longer --time.\n"
     expect run_command("motif.txt --time 0s") == CommandResult { exit_code: 3, stdout }
     expect read_file("motif-chart.svg") is none

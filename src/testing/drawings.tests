@@ -1,4 +1,4 @@
-// Drawings that the tests of the command share. Only the first two can be tied.
+// Drawings that the tests of the command share. Only the first three can be tied.
 
 pub const chevron = """
   Y = gold
@@ -11,6 +11,8 @@ pub const chevron = """
   """
 
 pub const daisy = "B B B B\n B W B\nB W W B\n W Y W\nB W W B\n B W B\nB B B B\n B B B"
+
+pub const dots = "# Any color will do at the dots\nw = #fff3dc\n\nR . R\n W W\n. B .\n W W\n"
 
 pub const four_colors_on_three_strings = "R\n G\nB\n Y"
 
