@@ -1,20 +1,19 @@
 import random
 import ./color
-import ./motif { Motif }
 import ./motif_file
 import ./testing/brute_force { Drawing }
 import ./testing/ticking { TickingClock }
+import ./testing/verdicts { verdict_on }
 
-fn clash_in(drawn: Motif, limit: Duration) -> Motif {
-  :impossible(untieable) = search.find_chart(drawn, Deadline.after(1s)) else panic("it has a chart")
-  narrow(untieable, Deadline.after(limit)).motif
+fn narrowed(untieable: Untieable, limit: Duration = 1s) -> Untieable {
+  narrow(untieable, Deadline.after(limit))
 }
 
 const crowded = "RRRR\nRRR\nYYYY\nYYY\nGGGG\nGGG\nBBBB\nBBB"
 
 test "a clash is a part of the motif that's impossible, and needs each of its knots" {
   drawn = motif_file.parse(crowded).motif
-  clash = clash_in(drawn, 1s)
+  clash = narrowed(verdict_on(drawn)).motif
   expect search.find_chart(clash, Deadline.after(1s)) is :impossible(_)
   for at, cell in clash.cells {
     if cell.color is none { continue }
@@ -25,7 +24,7 @@ test "a clash is a part of the motif that's impossible, and needs each of its kn
 
 test "with no time left, the clash is the whole motif" {
   drawn = motif_file.parse(crowded).motif
-  expect clash_in(drawn, 0s).cells == drawn.cells
+  expect narrowed(verdict_on(drawn), 0s).motif.cells == drawn.cells
 }
 
 // Small motifs that have no chart.
@@ -37,12 +36,6 @@ fn impossible_drawings(count: Int) -> List<Drawing> {
   }
 
   drawings
-}
-
-fn verdict_on(drawing: Drawing) -> Untieable {
-  :impossible(untieable) =
-    search.find_chart(drawing.motif(), Deadline.after(1s)) else panic("it has a chart")
-  untieable
 }
 
 // Reads a clash from its text alone. It has to lie over the drawing, and be impossible by itself.
@@ -83,8 +76,8 @@ fn colored_knots(drawing: Drawing) -> List<(Int, Int)> {
 test "a printed clash lies over the motif, is impossible, and needs each of its knots" {
   var freed = 0, long = 0
   for drawing in impossible_drawings(60) {
-    untieable = verdict_on(drawing)
-    clash = read_clash(explain(narrow(untieable, Deadline.after(1s))), drawing)
+    untieable = verdict_on(drawing.motif())
+    clash = read_clash(explain(narrowed(untieable)), drawing)
     for (row, at) in colored_knots(clash) {
       var freer = copy clash
       freer.rows[row][at] = none
@@ -101,10 +94,10 @@ test "a printed clash lies over the motif, is impossible, and needs each of its 
 test "wherever the solver's patience runs out, the sieve narrows to the same clash" {
   var rng = random.new(8), by_sieve = 0
   for drawing in impossible_drawings(60) {
-    untieable = verdict_on(drawing)
+    untieable = verdict_on(drawing.motif())
     var clash = copy untieable, patience = Patience { work_left: rng.below(1 << rng.below(18)) }
     free_needless_cells(edit clash, 0, clash.motif.cells.size, edit patience, Deadline.after(1s))
-    expect clash.motif == narrow(untieable, Deadline.after(1s)).motif
+    expect clash.motif == narrowed(untieable).motif
     by_sieve += Int(patience.has_run_out())
   }
 
@@ -119,19 +112,19 @@ test "a clash that keeps a needless knot is still a clash" {
 
   rows = letters.words().map(row => row.char_list().map(color.from_letter))
   drawing = Drawing { strings, colors: 4, is_indented, rows }
-  clash = read_clash(explain(narrow(verdict_on(drawing), Deadline.after(1s))), drawing)
+  clash = read_clash(explain(narrowed(verdict_on(drawing.motif()))), drawing)
   expect colored_knots(clash).size < colored_knots(drawing).size
 }
 
 test "wherever the time runs out, narrowing stops and what's printed is still a clash" {
   drawing = each(impossible_drawings(6))
-  untieable = verdict_on(drawing)
-  narrowest = explain(narrow(untieable, Deadline.after(1s)))
+  untieable = verdict_on(drawing.motif())
+  narrowest = explain(narrowed(untieable))
   var texts: List<Text> = [explain(untieable)], limit = 0ms
   while texts.last() != narrowest {
     with Clock = TickingClock { time: Clock.monotonic() } {
       began = Clock.monotonic()
-      texts.push_unique(explain(narrow(untieable, Deadline.after(limit))))
+      texts.push_unique(explain(narrowed(untieable, limit)))
 
       // Each level of the halving may look at the clock once more.
       expect Clock.monotonic() - began <= limit + 12ms

@@ -1,14 +1,9 @@
 import random
 import ./color { Color }
-import ./motif { Motif }
 import ./motif_file
 import ./testing/brute_force { Drawing, Edit }
 import ./testing/ticking { TickingClock }
-
-fn verdict_on(motif: Motif) -> Untieable {
-  :impossible(untieable) = search.find_chart(motif, Deadline.after(1s)) else panic("it has a chart")
-  untieable
-}
+import ./testing/verdicts { verdict_on }
 
 // The remedy's chart has to be of the drawing with just these edits, and in its colors.
 fn edits_in(remedy: Remedy, drawing: Drawing) -> List<Edit> {

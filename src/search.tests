@@ -1,7 +1,7 @@
 import random
-import ./color { Color }
 import ./motif_file
 import ./testing/brute_force { Drawing }
+import ./testing/samples
 import ./testing/ticking { TickingClock }
 
 fn search(rows: Str) -> Outcome { find_chart(motif_file.parse(rows).motif, Deadline.after(1s)) }
@@ -54,22 +54,8 @@ test "the verdict is that of trying every order" {
 
 test "finds a chart for a wide band that was tied at random" {
   var rng = random.new(each(0..5))
-  var order = List.filled_by(16, _ => Color(rng.below(5))), rows = List<List<Color?>>()
-
-  // The second half makes the first half's swaps in reverse, which brings the strings back.
-  swaps = List.filled_by(10, row => List.filled_by(16, _ => row > 0 and rng.chance(0.7)))
-  for row in 0..20 {
-    var shown = List<Color?>()
-    for left in row % 2..15 by 2 {
-      shown.push(order[left + rng.below(2)])
-      if row != 10 and swaps[min(row, 20 - row)][left] { order.swap(left, left + 1) }
-    }
-
-    rows.push(shown)
-  }
-
-  expect find_chart(Motif(16, false, rows), Deadline.after(1s)) is :found(chart)
-    and chart.copies() == 1
+  band = samples.tied_at_random(edit rng, 16, false, 20, colors: "ABCDE", has_dots: false)
+  expect find_chart(band.motif(), Deadline.after(1s)) is :found(chart) and chart.copies() == 1
 }
 
 test "wherever the solver's patience runs out, the verdict is that of trying every order" {

@@ -4,6 +4,7 @@ import random
 import ../chart { Chart }
 import ../color { Palette }
 import ../deadline { Deadline }
+import ../motif { Motif }
 import ../motif_file
 import ../search
 
@@ -34,14 +35,22 @@ pub fn all() -> List<Sample> {
 }
 
 // The second half makes the first half's swaps in reverse, which brings the strings back.
-fn tied_at_random(edit rng: random.Rng, strings: Int, is_indented: Bool, rows: Int) -> Sample {
+pub fn tied_at_random(
+  edit rng: random.Rng,
+  strings: Int,
+  is_indented: Bool,
+  rows: Int,
+  colors: Str = "RYBG",
+  has_dots: Bool = true,
+) -> Sample {
   var sample = Sample { strings, is_indented, rows: [] }
-  var order = List.filled_by(strings, _ => "RYBG".char_list()[rng.below(4)])
+  var order = List.filled_by(strings, _ => colors.char_list()[rng.below(colors.size)])
   swaps = List.filled_by(rows / 2, row => List.filled_by(strings, _ => row > 0 and rng.chance(0.7)))
   for row in 0..rows {
     var letters = ""
     for left in sample.first_string(row)..strings - 1 by 2 {
-      letters.push_char(if row > 0 and rng.chance(0.15) { '.' } else { order[left + rng.below(2)] })
+      is_dot = has_dots and row > 0 and rng.chance(0.15)
+      letters.push_char(if is_dot { '.' } else { order[left + rng.below(2)] })
       if row != rows / 2 and swaps[min(row, rows - row)][left] { order.swap(left, left + 1) }
     }
 
@@ -73,11 +82,12 @@ pub fn Yarn.of(letter: Char) -> Yarn {
   Yarn.all.first_where(yarn => yarn.letter == letter) else panic("no sample has that letter")
 }
 
+pub fn Sample.motif(self) -> Motif { motif_file.parse(@file()).motif }
+
 pub fn Sample.palette(self) -> Palette { motif_file.parse(@file()).palette }
 
 pub fn Sample.chart(self) -> Chart {
-  motif = motif_file.parse(@file()).motif
-  :found(chart) = search.find_chart(motif, Deadline.after(1s)) else panic("a sample has a chart")
+  :found(chart) = search.find_chart(@motif(), Deadline.after(1s)) else panic("a sample has a chart")
   chart
 }
 

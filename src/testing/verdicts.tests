@@ -1,0 +1,9 @@
+// The search's verdict on an impossible motif, for the tests of the modules that go on from there.
+import ../deadline { Deadline }
+import ../motif { Motif }
+import ../search { Untieable }
+
+pub fn verdict_on(motif: Motif) -> Untieable {
+  :impossible(untieable) = search.find_chart(motif, Deadline.after(1s)) else panic("it has a chart")
+  untieable
+}
