@@ -1,7 +1,6 @@
 import random
 import ./color_set { ColorSet }
 import ./motif_file
-import ./patience { Patience }
 import ./solver { Solver }
 import ./testing/brute_force { Drawing }
 
@@ -21,8 +20,8 @@ test "with no changes, a puzzle can be solved just if its network can be colored
       Network.loose(motif, copies)
     }
 
-    var solver = Solver(network), patience = Patience.endless()
-    expected = solver.run(1000, edit patience, Deadline.after(1s)) is :colored(_)
+    var solver = Solver(network)
+    expected = solver.run(1000, Deadline.after(1s)) is :colored(_)
     if expected { colored += 1 }
 
     var counted = Puzzle(Original { motif, kept: ColorSet.empty() }, network, Deadline.after(1s))

@@ -43,7 +43,7 @@ pub fn Untieable.try_to_show(
   claim if result is some(untieable) { untieable.motif == motif }
 
   var solver = Solver(Network.loose(motif, copies))
-  match solver.run(first_attempts, edit patience, deadline) {
+  match solver.run_within(first_attempts, edit patience, deadline) {
     :uncolorable => {
       proof uncolorable_band_has_no_chart(solver.network, motif)
     }
@@ -110,9 +110,9 @@ fn ask_sieve(motif: Motif, patience: Patience, deadline: Deadline) -> Outcome {
       found = sieve.find_loop(motif, orders, deadline) else return :out_of_time
 
       // The sieve's loop isn't proved, so the solver goes over it.
-      var solver = Solver(Network.looped(motif, found.copies)), endless = Patience.endless()
+      var solver = Solver(Network.looped(motif, found.copies))
       solver.start_from(found.coloring)
-      :colored(coloring) = solver.run(1, edit endless, deadline) else {
+      :colored(coloring) = solver.run(1, deadline) else {
         if not deadline.has_passed() { panic("the sieve's loop doesn't fit") }
         return :out_of_time
       }
@@ -148,7 +148,7 @@ fn Question.ask(edit self, edit patience: Patience, deadline: Deadline) -> solve
     every coloring: [Color] { not @solver.network.accepts(coloring) }
   }
 
-  answer = @solver.run(@attempts, edit patience, deadline)
+  answer = @solver.run_within(@attempts, edit patience, deadline)
   @attempts *= 2
   @is_open = answer is :undecided
   answer

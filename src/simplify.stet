@@ -3,7 +3,6 @@
 import ./color { Color }
 import ./deadline { Deadline }
 import ./network { Junction, Network }
-import ./patience { Patience }
 import ./solver { Solver }
 
 // Returns a coloring of the same network. If time runs out, that's the best one so far.
@@ -46,9 +45,9 @@ fn Draft.ask_for_swaps(edit self, from: Int, to: Int, deadline: Deadline) {
   @set_must_swap(from, to, true)
   if @network.junctions[from..to].all(junction => junction.swaps(@coloring)) { return }
 
-  var solver = Solver(@network), patience = Patience.endless()
+  var solver = Solver(@network)
   solver.start_from(@coloring)
-  if solver.run(1, edit patience, deadline) is :colored(coloring) {
+  if solver.run(1, deadline) is :colored(coloring) {
     @coloring = coloring
     return
   }

@@ -1,11 +1,10 @@
 import ./motif_file
-import ./patience { Patience }
 
 // The codes of the knots for one copy of a motif, after simplifying for at most this long.
 fn simplified(rows: Str, limit: Duration) -> Text {
   motif = motif_file.parse(rows).motif
-  var solver = Solver(Network.looped(motif, 1)), patience = Patience.endless()
-  :colored(coloring) = solver.run(100, edit patience, Deadline.after(1s)) else panic("not colored")
+  var solver = Solver(Network.looped(motif, 1))
+  :colored(coloring) = solver.run(100, Deadline.after(1s)) else panic("not colored")
   simplest = prefer_plain_knots(solver.network, coloring, Deadline.after(limit))
   if limit == 0s { expect simplest == coloring }
   solver.network.plan(motif, simplest).knots.map(knot => knot.code).join(" ")

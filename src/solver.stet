@@ -44,7 +44,19 @@ pub fn Solver.start_from(edit self, coloring: [Color]) {
 }
 
 // Makes up to this many more attempts.
-pub fn Solver.run(
+pub fn Solver.run(edit self, attempts: Size, deadline: Deadline) -> Answer {
+  claim @network == old @network
+  claim if result is :colored(coloring) { @network.is_colored_by(coloring) }
+  claim if result is :uncolorable {
+    every coloring: [Color] { not @network.accepts(coloring) }
+  }
+
+  var patience = Patience.endless()
+  @run_within(attempts, edit patience, deadline)
+}
+
+// The same, but it spends patience as it works, and stops if that runs out.
+pub fn Solver.run_within(
   edit self,
   attempts: Size,
   edit patience: Patience,
