@@ -6,7 +6,7 @@ import ./testing/ticking { TickingClock }
 import ./testing/verdicts { verdict_on }
 
 fn narrowed(untieable: Untieable, limit: Duration = 1s) -> Untieable {
-  narrow(untieable, Deadline.after(limit))
+  narrow(untieable, search.patience_with(untieable.motif), Deadline.after(limit))
 }
 
 const crowded = "RRRR\nRRR\nYYYY\nYYY\nGGGG\nGGG\nBBBB\nBBB"
@@ -14,7 +14,7 @@ const crowded = "RRRR\nRRR\nYYYY\nYYY\nGGGG\nGGG\nBBBB\nBBB"
 test "a clash is a part of the motif that's impossible, and needs each of its knots" {
   drawn = motif_file.parse(crowded).motif
   clash = narrowed(verdict_on(drawn)).motif
-  expect search.find_chart(clash, Deadline.after(1s)) is :impossible(_)
+  expect search.find_chart(clash, Deadline.after(1s)) is :impossible(_, _)
   for at, cell in clash.cells {
     if cell.color is none { continue }
     expect cell == drawn.cells[at]

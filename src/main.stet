@@ -79,8 +79,8 @@ fn check_mirrored(drawing: Motif) {
 
 fn run(options: Options) -> Exit {
   // Only the search's own verdict, which is proved, is reported as impossible.
-  claim if succeeds and result is :impossible { search.find_chart returned :impossible(_) }
-  claim before clash.explain(_) { search.find_chart returned :impossible(_) }
+  claim if succeeds and result is :impossible { search.find_chart returned :impossible(_, _) }
+  claim before clash.explain(_) { search.find_chart returned :impossible(_, _) }
   claim if not options.nearest { nearest.find never called }
   claim before search.find_chart(drawing, _) { not options.mirror or drawing.is_mirrored() }
 
@@ -99,10 +99,10 @@ fn run(options: Options) -> Exit {
       print("{instructions.write(chart, design.palette)}\nSaved {options.pictures(name)}\n")
       :charted
     }
-    :impossible(untieable) if options.nearest =>
+    :impossible(untieable, _) if options.nearest =>
       run_nearest(options, design, untieable, kept, limit)
-    :impossible(untieable) => {
-      print(clash.explain(clash.narrow(untieable, limit)))
+    :impossible(untieable, patience) => {
+      print(clash.explain(clash.narrow(untieable, patience, limit)))
       :impossible
     }
     :out_of_time => {

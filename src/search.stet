@@ -22,18 +22,25 @@ import ./soundness { has_no_chart, uncolorable_band_has_no_chart }
 // A question gets this many attempts in its first round, and twice as many in each one after.
 const first_attempts = 32
 
-pub type Outcome = found(Chart) | impossible(Untieable) | out_of_time
+// This takes about two seconds. Much less would change answers that the solver gives within one.
+const work_before_sieve = 2_500_000_000
 
-// A motif that has no chart, since not even this many copies of it can be tied in a row. `patience`
-// is what was left once that had been shown.
-pub type Untieable {
-  pub readonly motif: Motif,
-  pub readonly copies: Size,
-  pub readonly patience: Patience,
-}
+pub type Outcome =
+  | found(Chart)
+  | impossible(Untieable, Patience)  // The patience that's left over is for narrowing the clash.
+  | out_of_time
+
+// A motif that has no chart, since not even this many copies of it can be tied in a row.
+pub type Untieable { pub readonly motif: Motif, pub readonly copies: Size }
   claim has_no_chart(@motif)
 
+// The solver only gives up on a motif if the sieve can take over.
+pub fn patience_with(motif: Motif) -> Patience {
+  if sieve.can_take(motif) { Patience { work_left: work_before_sieve } } else { Patience.endless() }
+}
+
 // Makes a short search of one length. Returns none if that doesn't show the motif to be untieable.
+// The patience has to come from `patience_with`, for this motif or one that it was freed from.
 pub fn Untieable.try_to_show(
   motif: Motif,
   copies: Size,
@@ -48,27 +55,28 @@ pub fn Untieable.try_to_show(
       proof uncolorable_band_has_no_chart(solver.network, motif)
     }
     :undecided if patience.has_run_out() => {
+      // Patience only runs out on a motif that the sieve can take, and freeing cells adds no color.
       if sieve.sift(motif, deadline, most_copies: copies) is not :gone_after(_) { return none }
     }
     :undecided | :colored(_) => return none
   }
 
-  Untieable { motif, copies, patience }
+  Untieable { motif, copies }
 }
 
 pub fn find_chart(motif: Motif, deadline: Deadline) -> Outcome {
   // Whatever the clock does, a verdict is right, and is about this motif.
   claim if result is :found(chart) { chart.motif == motif }
-  claim if result is :impossible(untieable) { untieable.motif == motif and has_no_chart(motif) }
+  claim if result is :impossible(untieable, _) { untieable.motif == motif and has_no_chart(motif) }
 
-  var patience = Patience.with_motif(motif)
+  var patience = patience_with(motif)
   ask_each_length(motif, edit patience, deadline)
 }
 
 // Each round adds one more length, and gives the shorter ones that are still open more effort.
 fn ask_each_length(motif: Motif, edit patience: Patience, deadline: Deadline) -> Outcome {
   claim if result is :found(chart) { chart.motif == motif }
-  claim if result is :impossible(untieable) { untieable.motif == motif }
+  claim if result is :impossible(untieable, _) { untieable.motif == motif }
 
   var loops = List<Question>(), bands = List<Question>(), copies: Size = 0
   while not deadline.has_passed() {
@@ -89,7 +97,7 @@ fn ask_each_length(motif: Motif, edit patience: Patience, deadline: Deadline) ->
     for edit question in bands {
       if question.ask(edit patience, deadline) is :uncolorable {
         proof uncolorable_band_has_no_chart(question.solver.network, motif)
-        return :impossible(Untieable { motif, copies: question.copies, patience })
+        return :impossible(Untieable { motif, copies: question.copies }, patience)
       }
     }
 
@@ -102,10 +110,10 @@ fn ask_each_length(motif: Motif, edit patience: Patience, deadline: Deadline) ->
 
 fn ask_sieve(motif: Motif, patience: Patience, deadline: Deadline) -> Outcome {
   claim if result is :found(chart) { chart.motif == motif }
-  claim if result is :impossible(untieable) { untieable.motif == motif }
+  claim if result is :impossible(untieable, _) { untieable.motif == motif }
 
   match sieve.sift(motif, deadline) {
-    :gone_after(copies) => :impossible(Untieable { motif, copies, patience })
+    :gone_after(copies) => :impossible(Untieable { motif, copies }, patience)
     :lasting(orders) => {
       found = sieve.find_loop(motif, orders, deadline) else return :out_of_time
 

@@ -14,7 +14,7 @@ test "a chart may have to go through the motif twice" {
 }
 
 test "a motif that can be tied a few times may still have no chart" {
-  expect search(fails_only_later) is :impossible(untieable) and untieable.copies == 4
+  expect search(fails_only_later) is :impossible(untieable, _) and untieable.copies == 4
 }
 
 test "a chart ends as soon as the colors are back" {
@@ -41,7 +41,7 @@ test "the verdict is that of trying every order" {
         expect expected
         found += 1
       }
-      :impossible(_) => {
+      :impossible(_, _) => {
         expect not expected
         impossible += 1
       }
@@ -68,7 +68,7 @@ test "wherever the solver's patience runs out, the verdict is that of trying eve
       expect outcome is :found(chart) and chart.motif == drawing.motif()
       found_by_sieve += Int(patience.has_run_out())
     } else {
-      expect outcome is :impossible(_)
+      expect outcome is :impossible(_, left_over) and left_over == patience
       impossible_by_sieve += Int(patience.has_run_out())
     }
   }

@@ -4,6 +4,7 @@ import ../motif { Motif }
 import ../search { Untieable }
 
 pub fn verdict_on(motif: Motif) -> Untieable {
-  :impossible(untieable) = search.find_chart(motif, Deadline.after(1s)) else panic("it has a chart")
+  :impossible(untieable, _) =
+    search.find_chart(motif, Deadline.after(1s)) else panic("it has a chart")
   untieable
 }
