@@ -102,6 +102,18 @@ pub fn Motif.colors(self) -> List<Color> {
   found
 }
 
+// The colors that a search gives the strings. Others never help, since such a string could be dyed
+// in one of these instead. If every cell is free, any one color will do.
+pub fn Motif.string_colors(self) -> List<Color> {
+  claim not result.is_empty()
+  claim every cell in @cells {
+    if cell.color is some(wanted) { result.has(wanted) }
+  }
+
+  used = @colors()
+  if used.is_empty() { [0] } else { used }
+}
+
 // Returns the motif with this range of its cells made free.
 pub fn Motif.with_free_cells(self, from: Int, to: Int) -> Motif {
   var cells = copy @cells

@@ -117,7 +117,7 @@ pub fn Network.loose(motif: Motif, copies: Size) -> Network {
     end == segment_at(motif, result.junctions.size, position)
   }
 
-  colors = string_colors(motif)
+  colors = ColorSet.of(motif.string_colors())
   var ends = List.filled_by(motif.strings, position => Size(position))
   var junctions = List<Junction>()
   for step in 0..copies * motif.cells.size {
@@ -201,18 +201,6 @@ pub fn Network.looped(motif: Motif, copies: Size) -> Network {
 
   network.ends = joined.values()
   network
-}
-
-// Other colors never help, since such a string could be dyed in one of these instead. If every cell
-// is free, any one color will do.
-fn string_colors(motif: Motif) -> ColorSet {
-  claim result.has(result.first() else 0)
-  claim every cell in motif.cells {
-    if cell.color is some(wanted) { result.has(wanted) }
-  }
-
-  used = motif.colors()
-  if used.is_empty() { ColorSet.only(0) } else { ColorSet.of(used) }
 }
 
 // The knot lets the colors out as the coloring has them, and shows one that's wanted.

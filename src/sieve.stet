@@ -17,14 +17,8 @@ import ./soundness { has_no_chart, knot_passes_its_colors, segment_color }
 const most_rows_per_copy = 1 << 18
 
 pub fn can_take(motif: Motif) -> Bool {
-  orders.rows_needed(motif.strings, string_colors(motif).size) is some(rows)
+  orders.rows_needed(motif.strings, motif.string_colors().size) is some(rows)
     and rows * motif.cells.size <= most_rows_per_copy
-}
-
-// If every cell is free, any one color will do.
-fn string_colors(motif: Motif) -> List<Color> {
-  used = motif.colors()
-  if used.is_empty() { [0] } else { used }
 }
 
 pub type Answer = lasting(Orders) | gone_after(Size) | undecided
@@ -34,7 +28,7 @@ pub fn sift(motif: Motif, deadline: Deadline, most_copies: Size? = none) -> Answ
   require can_take(motif)
   claim if result is :gone_after(_) { has_no_chart(motif) }
 
-  var left = Orders.all(motif.strings, string_colors(motif)), copies: Size = 0
+  var left = Orders.all(motif.strings, motif.string_colors()), copies: Size = 0
   while copies != most_copies and not deadline.has_passed() {
     // Any chart, tied for this many copies, leaves its strings in one of these orders.
     invariant keeps_every_chart(left, motif, copies * motif.cells.size)
