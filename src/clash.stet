@@ -18,10 +18,10 @@ spec fn is_part_of(part: Motif, whole: Motif) -> Bool {
 // Frees every cell that the motif can be shown to be impossible without. If time runs out, more
 // cells keep their colors than need to. The patience is what the search had left, so that a motif
 // that was slow for the solver goes straight to the sieve.
-pub fn narrow(untieable: Untieable, take patience: Patience, deadline: Deadline) -> Untieable {
+pub fn narrow(untieable: Untieable, patience_left: Patience, deadline: Deadline) -> Untieable {
   claim is_part_of(result.motif, untieable.motif)
 
-  var clash = copy untieable
+  var clash = copy untieable, patience = patience_left
   free_needless_cells(edit clash, 0, untieable.motif.cells.size, edit patience, deadline)
   clash
 }
