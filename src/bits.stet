@@ -65,6 +65,8 @@ pub fn Bits.lowered(self, amount: Int) -> Bits {
   for at in 0..word_count { padded[word_count + at] = @words[at] }
   (first, shift) = ((capacity + amount) / 64, (capacity + amount) % 64)
   for at in 0..word_count {
+    // The next word moves up by 64 - shift. That's done in two steps because `shift` can be 0, and
+    // shifting a u64 by 64 panics.
     words[at] = (padded[first + at] >> shift) | (padded[first + at + 1] <<% 1 <<% (63 - shift))
   }
 

@@ -51,7 +51,9 @@ pub fn Junction.swaps(self, coloring: [Color]) -> Bool {
   coloring[@out_right] == coloring[@in_left]
 }
 
-// Segments are numbered from the top: the strings' starts, and then the two that leave each knot.
+// Segments are numbered from the top: the strings' starts, and then the two that leave each knot,
+// left first. `sieve.find_loop` relies on that.
+//
 // `ends` has the last segment of the string at each position.
 pub data Network { segments: Size, junctions: List<Junction>, ends: List<Size>, colors: ColorSet }
   where segments <= 1 << 48  // A coloring is a list, and no list is longer.

@@ -61,6 +61,10 @@ pub fn find_loop(motif: Motif, lasting: Orders, deadline: Deadline) -> Loop? {
   while not deadline.has_passed() {
     if seen.get(order) is some(first) {
       copies = Size((segments.size - first) / (2 * motif.cells.size))
+
+      // network.stet numbers the strings' starts first, and then the left and the right segment
+      // that leave each knot, from the top. The walk noted the right and then the left, from the
+      // bottom, so reversing its list gives each color its segment's number.
       return Loop { copies, coloring: order + segments[first..].reversed() }
     }
 
