@@ -11,7 +11,8 @@ import ./deadline { Deadline }
 import ./instructions
 import ./motif { Motif }
 import ./motif_file { Design }
-import ./nearest { Remedy, Verdict }
+import ./nearest { Remedy }
+import ./nearest_messages
 import ./preview
 import ./seal
 import ./search { Untieable }
@@ -123,57 +124,27 @@ fn run_nearest(
 ) -> Exit {
   // Only the search's own verdicts, which are proved, are reported as certain.
   claim if succeeds and result is :impossible {
-    nearest.find returned :hopeless or nearest.find returned :hopeless_if_mirrored
+    any nearest.find returned found { found.remedy is none and found.certainty is not :uncertain }
   }
 
-  claim before give_remedy(_, _, _, _, verdict) {
-    match verdict {
-      :fewest => nearest.find returned :fewest(_)
-      :fewest_if_mirrored => nearest.find returned :fewest_if_mirrored(_)
-      :best_so_far => true
-    }
-  }
+  claim before nearest_messages.explain(_, _, told, _) { nearest.find returned told }
 
   // With --mirror, whatever the verdict, the motif that's saved and printed is mirrored.
-  claim before give_remedy(_, _, _, remedy, _) {
-    not options.mirror or remedy.chart.motif.is_mirrored()
-  }
+  claim before give_remedy(_, _, given, _) { not options.mirror or given.chart.motif.is_mirrored() }
 
-  match nearest.find(untieable, kept, limit, stays_mirrored: options.mirror) {
-    :fewest(remedy) => give_remedy(options, design, kept, remedy, :fewest)
-    :fewest_if_mirrored(remedy) => give_remedy(options, design, kept, remedy, :fewest_if_mirrored)
-    :best_so_far(remedy) => give_remedy(options, design, kept, remedy, :best_so_far)
-    :hopeless => {
-      print("Impossible: with those knots kept, no recoloring makes this motif repeat.\n")
-      :impossible
-    }
-    :hopeless_if_mirrored => {
-      print("Impossible: with those knots kept, no mirrored recoloring makes this motif repeat.\n")
-      :impossible
-    }
-    :out_of_time => {
-      print(
-        "Out of time after {options.time}. The motif is impossible as drawn, "
-          + "but a near one may have a chart: try a longer --time.\n"
-      )
-      :out_of_time
-    }
-  }
+  outcome = nearest.find(untieable, kept, limit, stays_mirrored: options.mirror)
+  message = nearest_messages.explain(design.motif, kept, outcome, options.time)
+  if outcome.remedy is some(remedy) { return give_remedy(options, design, remedy, message) }
+  print(message)
+  if outcome.certainty is :uncertain { :out_of_time } else { :impossible }
 }
 
-fn give_remedy(
-  options: Options,
-  design: Design,
-  kept: ColorSet,
-  remedy: Remedy,
-  verdict: Verdict,
-) -> Exit {
+fn give_remedy(options: Options, design: Design, remedy: Remedy, changes: Str) -> Exit {
   name = "{motif_name(options.motif.text())}-nearest"
   text = motif_file.write(Design { motif: remedy.chart.motif, palette: design.palette })
   changed = Output { name: "{name}.txt", contents: seal.add_to(text), is_sealed: true }
   save(options, [changed] + draw_pictures(name, remedy.chart, design.palette))
 
-  changes = nearest.explain(design.motif, kept, remedy, verdict)
   steps = instructions.write(remedy.chart, design.palette)
   print("{changes}\n{steps}\nSaved {name}.txt, {options.pictures(name)}\n")
   :charted

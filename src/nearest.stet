@@ -4,10 +4,8 @@
 // nearer than the last, until it has no more. If nothing nearer can even be tied for one more copy,
 // then no chart of any length is nearer. Otherwise the next length is tried.
 import ./chart { Chart }
-import ./color
 import ./color_set { ColorSet }
 import ./deadline { Deadline }
-import ./motif { Motif }
 import ./network { Network }
 import ./puzzle { Goal, Puzzle, Solution }
 import ./recoloring { Change, Original, impossible_drawing_needs_a_change }
@@ -19,20 +17,14 @@ pub data Remedy { changes: List<Change>, chart: Chart }
 
 spec fn Remedy.is_for(self, original: Original) -> Bool { original.becomes(@chart.motif, @changes) }
 
-pub type Outcome =
-  | fewest(Remedy)
-  | fewest_if_mirrored(Remedy)  // A lopsided motif may take fewer.
-  | best_so_far(Remedy)
-  | hopeless
-  | hopeless_if_mirrored  // A lopsided motif may do.
-  | out_of_time
+// Whether it's been shown that no nearer motif has a chart.
+pub type Certainty =
+  | certain
+  | certain_if_mirrored  // A lopsided motif may be nearer.
+  | uncertain            // The search stopped too soon.
 
-// What can be said of the number of changes.
-pub table Verdict    | words: Str {
-  fewest             | "the fewest that will do"
-  fewest_if_mirrored | "the fewest that keep it mirrored"
-  best_so_far        | "but time ran out, so fewer may do"
-}
+// The nearest remedy that was found. If there's none and that's certain, no recoloring will do.
+pub data Outcome { remedy: Remedy?, certainty: Certainty }
 
 pub fn find(
   untieable: Untieable,
@@ -44,74 +36,85 @@ pub fn find(
   spec any_shape = Original { motif: untieable.motif, kept }
 
   // Whatever the clock does, a chart is of the drawing with just the changes that come with it.
-  claim if result is :fewest(remedy) | :fewest_if_mirrored(remedy) | :best_so_far(remedy) {
+  claim if result.remedy is some(remedy) {
     remedy.is_for(asked) and (not stays_mirrored or remedy.chart.motif.is_mirrored())
   }
 
   // Nor is it ever wrong about the fewest changes, or that none will do.
-  claim if result is :fewest(remedy) { any_shape.needs_at_least(remedy.changes.size) }
-  claim if result is :fewest_if_mirrored(remedy) { asked.needs_at_least(remedy.changes.size) }
-  claim if result is :hopeless { any_shape.is_hopeless() }
-  claim if result is :hopeless_if_mirrored { asked.is_hopeless() }
-  claim stays_mirrored or result is not :fewest_if_mirrored(_) | :hopeless_if_mirrored
-
-  original = Original { motif: untieable.motif, kept, stays_mirrored }
-  too_many: Size = original.motif.cells.size + 1
-  (best, is_certain) = best_for(original, :fewer_than(too_many), deadline)
-  remedy = best else {
-    if not is_certain { return :out_of_time }
-    return if holds_if_lopsided(original, too_many, deadline) {
-      :hopeless
-    } else {
-      :hopeless_if_mirrored
-    }
+  claim if result.certainty is :certain { is_nearest(result.remedy, any_shape) }
+  claim if result.certainty is :certain_if_mirrored {
+    stays_mirrored and is_nearest(result.remedy, asked)
   }
 
-  if not is_certain { return :best_so_far(remedy) }
+  original = Original { motif: untieable.motif, kept, stays_mirrored }
 
-  (winner, _) = best_for(original, :win_tie(remedy.changes), deadline)
-  if winner is some(other) and other.changes.size != remedy.changes.size { panic("that's no tie") }
-  settled = as_a_plain_run_gives(winner else remedy, deadline)
-  if holds_if_lopsided(original, remedy.changes.size, deadline) {
-    :fewest(settled)
-  } else {
-    :fewest_if_mirrored(settled)
+  // A knot changes at most once, so every remedy has fewer changes than this.
+  no_limit: Size = original.motif.cells.size + 1
+  best = best_for(original, :fewer_than(no_limit), deadline)
+  if best.certainty is :uncertain { return best }
+
+  var outcome = copy best
+  if best.remedy is some(remedy) {
+    outcome.remedy = as_a_plain_run_gives(settle_tie(original, remedy, deadline), deadline)
+  }
+
+  needed = best.remedy?.changes.size else no_limit
+  if best.certainty is :certain_if_mirrored and holds_if_lopsided(original, needed, deadline) {
+    outcome.certainty = :certain
+  }
+
+  outcome
+}
+
+// No fewer changes than the remedy's give a chart. If there's no remedy, no number of them does.
+spec fn is_nearest(remedy: Remedy?, original: Original) -> Bool {
+  match remedy {
+    some(found) => original.needs_at_least(found.changes.size)
+    none => original.is_hopeless()
   }
 }
 
+// Returns the winner among the remedies that have as few changes as this one.
+fn settle_tie(original: Original, remedy: Remedy, deadline: Deadline) -> Remedy {
+  proved require has_no_chart(original.motif), remedy.is_for(original)
+  claim result.is_for(original) and result.changes.size == remedy.changes.size
+
+  winner = best_for(original, :win_tie(remedy.changes), deadline).remedy else return remedy
+  if winner.changes.size != remedy.changes.size { panic("that's no tie") }
+  winner
+}
+
 // Returns true if it's certain that the drawing needs this many changes even if it needn't stay
-// mirrored. Unlike `best_for`, it stops at the first chart that has fewer.
+// mirrored.
 fn holds_if_lopsided(original: Original, needed: Size, deadline: Deadline) -> Bool {
-  proved require has_no_chart(original.motif), original.needs_at_least(needed)
+  proved require has_no_chart(original.motif)
   claim if result {
     Original { ..original, stays_mirrored: false }.needs_at_least(needed)
   }
 
-  claim result or original.stays_mirrored
-
   any_shape = Original { ..original, stays_mirrored: false }
   proof impossible_drawing_needs_a_change(any_shape)
-  if not original.stays_mirrored or needed == 1 { return true }
+  if needed == 1 { return true }
 
-  var copies: Size = 0
-  while not deadline.has_passed() {
-    copies += 1
-    var looped = Puzzle(any_shape, Network.looped(original.motif, copies), deadline)
-    if looped.solve(:fewer_than(needed), deadline) is not :unsolvable { break }
-    if puzzle.is_out_of_reach(any_shape, :fewer_than(needed), copies + 1, deadline) { return true }
-  }
-
-  false
+  nearer = best_for(any_shape, :fewer_than(needed), deadline, stops_at_first: true)
+  nearer.remedy is none and nearer.certainty is :certain
 }
 
-// Returns the best remedy that it finds for the goal, and whether it's certain that none is better.
-fn best_for(original: Original, first_goal: Goal, deadline: Deadline) -> (Remedy?, Bool) {
+// Finds the best remedy that meets the goal, or just the first one if any will do.
+fn best_for(
+  original: Original,
+  first_goal: Goal,
+  deadline: Deadline,
+  stops_at_first: Bool = false,
+) -> Outcome {
   proved require has_no_chart(original.motif)
-  claim if result.0 is some(remedy) { remedy.is_for(original) }
-  claim if result.1 and first_goal is :fewer_than(limit) {
-    original.needs_at_least(result.0?.changes.size else limit)
+  claim if result.remedy is some(remedy) { remedy.is_for(original) }
+  claim if result.certainty is not :uncertain and first_goal is :fewer_than(limit) {
+    original.needs_at_least(result.remedy?.changes.size else limit)
+      and (result.certainty is :certain_if_mirrored) == original.stays_mirrored
   }
 
+  settled: Certainty = if original.stays_mirrored { :certain_if_mirrored } else { :certain }
   var best: Remedy? = none, goal = first_goal, copies: Size = 0
   while not deadline.has_passed() {
     invariant if first_goal is :fewer_than(first) {
@@ -122,18 +125,21 @@ fn best_for(original: Original, first_goal: Goal, deadline: Deadline) -> (Remedy
     var looped = Puzzle(original, Network.looped(original.motif, copies), deadline)
     while looped.solve(goal, deadline) is :solved(solution) {
       best = Remedy.of(original, copies, solution)
+      if stops_at_first { return Outcome { remedy: best, certainty: :uncertain } }
       goal = goal.beyond(solution.changes)
 
       // The drawing itself is impossible, so this is certain however little time is left.
       proof impossible_drawing_needs_a_change(original)
-      if goal is :fewer_than(1) { return (best, true) }
+      if goal is :fewer_than(1) { return Outcome { remedy: best, certainty: settled } }
     }
 
     if deadline.has_passed() { break }
-    if puzzle.is_out_of_reach(original, goal, copies + 1, deadline) { return (best, true) }
+    if puzzle.is_out_of_reach(original, goal, copies + 1, deadline) {
+      return Outcome { remedy: best, certainty: settled }
+    }
   }
 
-  (best, false)
+  Outcome { remedy: best, certainty: :uncertain }
 }
 
 fn Remedy.of(original: Original, copies: Size, solution: Solution) -> Remedy {
@@ -155,23 +161,4 @@ fn as_a_plain_run_gives(remedy: Remedy, deadline: Deadline) -> Remedy {
 
   :found(chart) = search.find_chart(remedy.chart.motif, deadline) else return remedy
   Remedy { ..remedy, chart }
-}
-
-pub fn explain(drawing: Motif, kept: ColorSet, remedy: Remedy, verdict: Verdict) -> Text {
-  count = remedy.changes.size.with_noun("knot", "knots")
-  var text = "Impossible as drawn. Changed {count}, {verdict.words}:\n"
-  for change in remedy.changes {
-    cell = drawing.cells[change.at]
-    drawn = cell.color else panic("dots stay dots")
-    text.add("Row {cell.row + 1}, knot {cell.left / 2 + 1}: ")
-    text.add("{color.letter(drawn)} becomes {color.letter(change.color)}\n")
-  }
-
-  remaining = remedy.chart.motif.colors()
-  for lost in drawing.colors().filter(drawn => not remaining.has(drawn)).sorted() {
-    to_keep = kept.union(ColorSet.only(lost))
-    text.add("No {color.letter(lost)} is left. Try --keep {to_keep.letters()}.\n")
-  }
-
-  text
 }

@@ -25,19 +25,19 @@ test "the changes are those of trying every recoloring" {
     if drawing.strings > 5 or drawing.can_go_on_forever() { continue }
     kept = drawing.motif().colors().filter(_ => rng.chance(0.35))
     expected = drawing.fewest_edits(kept)
-    match find(verdict_on(drawing.motif()), ColorSet.of(kept), Deadline.after(1s)) {
-      :fewest(remedy) => {
+    outcome = find(verdict_on(drawing.motif()), ColorSet.of(kept), Deadline.after(1s))
+    expect outcome.certainty is :certain
+    match outcome.remedy {
+      some(remedy) => {
         expect edits_in(remedy, drawing)
           == expected.min_by(edits => (edits.count(change => drawing.is_stray(change)), edits))
         if expected.min() != edits_in(remedy, drawing) { settled_by_strays += 1 }
         counts.push(remedy.changes.size)
       }
-      :hopeless => {
+      none => {
         expect expected.is_empty()
         hopeless += 1
       }
-      :best_so_far(_) | :out_of_time => panic("a test's clock stands still")
-      :fewest_if_mirrored(_) | :hopeless_if_mirrored => panic("it needn't stay mirrored")
     }
   }
 
@@ -56,20 +56,20 @@ test "mirrored changes are those of trying every mirrored recoloring" {
     least_of_any_shape = drawing.fewest_edits(kept).first()?.size
     untieable = verdict_on(drawing.motif())
     outcome = find(untieable, ColorSet.of(kept), Deadline.after(1s), stays_mirrored: true)
-    match outcome {
-      :fewest(remedy) | :fewest_if_mirrored(remedy) => {
+    expect outcome.certainty is not :uncertain
+    expect (outcome.certainty is :certain) == (least_of_any_shape == outcome.remedy?.changes.size)
+    match outcome.remedy {
+      some(remedy) => {
         expect edits_in(remedy, drawing)
           == expected.min_by(edits => (edits.count(change => drawing.is_stray(change)), edits))
-        expect (outcome is :fewest(_)) == (least_of_any_shape == remedy.changes.size)
-        if outcome is not :fewest(_) { dearer += 1 }
+        if outcome.certainty is not :certain { dearer += 1 }
         if expected.min() != edits_in(remedy, drawing) { settled_by_strays += 1 }
         counts.push(remedy.changes.size)
       }
-      :hopeless | :hopeless_if_mirrored => {
-        expect expected.is_empty() and (outcome is :hopeless) == (least_of_any_shape is none)
+      none => {
+        expect expected.is_empty()
         hopeless += 1
       }
-      :best_so_far(_) | :out_of_time => panic("a test's clock stands still")
     }
   }
 
@@ -81,7 +81,8 @@ test "wherever the time runs out, what's said is true" {
   rows = "AA B CC D AB C DA B".words().map(row => row.char_list().map(color.from_letter))
   drawing = Drawing { strings: 4, colors: 4, is_indented: false, rows }
   (untieable, fewest) = (verdict_on(drawing.motif()), drawing.fewest_edits([0]))
-  :fewest(settled) = find(untieable, ColorSet.only(0), Deadline.after(1s)) else panic("it has one")
+  Outcome { remedy: some(settled), certainty: :certain } =
+    find(untieable, ColorSet.only(0), Deadline.after(1s)) else panic("it has one")
   var limit = 0ms, stages = List<Text>()
   while not stages.has("settled") {
     with Clock = TickingClock { time: Clock.monotonic() } {
@@ -90,19 +91,19 @@ test "wherever the time runs out, what's said is true" {
 
       // Each part of a counter may look at the clock once more.
       expect Clock.monotonic() - began <= limit + 30ms
-      stages.push(match outcome {
-        :out_of_time => "none"
-        :best_so_far(remedy) => {
+      stages.push(match (outcome.remedy, outcome.certainty) {
+        (none, :uncertain) => "none"
+        (some(remedy), :uncertain) => {
           edits = edits_in(remedy, drawing)
           expect edits.all(change => rows[change.row][change.knot] != 0)
           "some"
         }
-        :fewest(remedy) => {
+        (some(remedy), :certain) => {
           expect fewest.has(edits_in(remedy, drawing))
           if remedy.changes == settled.changes { "settled" } else { "fewest" }
         }
-        :hopeless | :hopeless_if_mirrored => panic("it has a remedy")
-        :fewest_if_mirrored(_) => panic("it needn't stay mirrored")
+        (none, _) => panic("it has a remedy")
+        (_, :certain_if_mirrored) => panic("it needn't stay mirrored")
       })
     }
 
@@ -113,29 +114,14 @@ test "wherever the time runs out, what's said is true" {
   expect stages == ["none", "some", "fewest", "settled"]
 }
 
-test "changes are counted from 1 with the dots, and lost letters are listed by the alphabet" {
-  drawing = motif_file.parse(" . Y\nR R\n R R\nB R").motif
-  changes: List<Change> = [Change { at: 1, color: 17 }, Change { at: 6, color: 17 }]
-  changed = Original { motif: drawing, kept: ColorSet.empty() }.changed(changes)
-  :found(chart) = search.find_chart(changed, Deadline.after(1s)) else panic("it's all red")
-  expect explain(drawing, ColorSet.empty(), Remedy { changes, chart }, :best_so_far) == """
-    Impossible as drawn. Changed 2 knots, but time ran out, so fewer may do:
-    Row 1, knot 2: Y becomes R
-    Row 4, knot 1: B becomes R
-    No B is left. Try --keep B.
-    No Y is left. Try --keep Y.
-
-    """
-}
-
 test "one change is the fewest, however little time is left" {
   untieable = verdict_on(motif_file.parse("R\nG\nB\nY").motif)
   with Clock = TickingClock { time: Clock.monotonic() } {
     var limit = 0ms, is_fewest = false
     while not is_fewest {
       outcome = find(untieable, ColorSet.empty(), Deadline.after(limit))
-      expect not (outcome is :best_so_far(remedy) and remedy.changes.size == 1)
-      is_fewest = outcome is :fewest(_)
+      expect not (outcome.certainty is :uncertain and outcome.remedy?.changes.size == 1)
+      is_fewest = outcome.remedy is not none and outcome.certainty is :certain
       limit += 1ms
     }
   }
