@@ -2,19 +2,16 @@
 import cli
 import io
 import system
-import ./chart { Chart }
-import ./chart_picture
 import ./clash
-import ./color { Palette }
+import ./color
 import ./color_set { ColorSet }
 import ./deadline { Deadline }
 import ./instructions
 import ./motif { Motif }
 import ./motif_file { Design }
-import ./nearest { Remedy }
+import ./nearest
 import ./nearest_messages
-import ./preview
-import ./seal
+import ./saving { Destination, NotSaved }
 import ./search { Untieable }
 
 // Finds the strings and knots that tie a motif as a friendship bracelet.
@@ -32,6 +29,8 @@ data Options {
 Options is cli.Cli {
   motif as "MOTIF", out as "-o --out FOLDER", time as "-t --time LIMIT", keep as "--keep LETTERS"
 }
+
+fn Options.destination(self) -> Destination { Destination { drawing: @motif, folder: @out } }
 
 table Exit     | code: u8 {
   charted      | 0
@@ -95,9 +94,8 @@ fn run(options: Options) -> Exit {
   limit = Deadline.after(options.time)
   match search.find_chart(design.motif, limit) {
     :found(chart) => {
-      name = motif_name(options.motif.text())
-      save(options, draw_pictures(name, chart, design.palette))
-      print("{instructions.write(chart, design.palette)}\nSaved {options.pictures(name)}\n")
+      saved = saving.save_chart(options.destination(), chart, design.palette)
+      print("{instructions.write(chart, design.palette)}\n{saved}")
       :charted
     }
     :impossible(untieable, _) if options.nearest =>
@@ -130,98 +128,36 @@ fn run_nearest(
   claim before nearest_messages.explain(_, _, told, _) { nearest.find returned told }
 
   // With --mirror, whatever the verdict, the motif that's saved and printed is mirrored.
-  claim before give_remedy(_, _, given, _) { not options.mirror or given.chart.motif.is_mirrored() }
+  claim before saving.save_nearest(_, chart, _) { not options.mirror or chart.motif.is_mirrored() }
+  claim before instructions.write(chart, _) { not options.mirror or chart.motif.is_mirrored() }
 
   outcome = nearest.find(untieable, kept, limit, stays_mirrored: options.mirror)
   message = nearest_messages.explain(design.motif, kept, outcome, options.time)
-  if outcome.remedy is some(remedy) { return give_remedy(options, design, remedy, message) }
-  print(message)
-  if outcome.certainty is :uncertain { :out_of_time } else { :impossible }
-}
+  remedy = outcome.remedy else {
+    print(message)
+    return if outcome.certainty is :uncertain { :out_of_time } else { :impossible }
+  }
 
-fn give_remedy(options: Options, design: Design, remedy: Remedy, changes: Str) -> Exit {
-  name = "{motif_name(options.motif.text())}-nearest"
-  text = motif_file.write(Design { motif: remedy.chart.motif, palette: design.palette })
-  changed = Output { name: "{name}.txt", contents: seal.add_to(text), is_sealed: true }
-  save(options, [changed] + draw_pictures(name, remedy.chart, design.palette))
-
-  steps = instructions.write(remedy.chart, design.palette)
-  print("{changes}\n{steps}\nSaved {name}.txt, {options.pictures(name)}\n")
+  saved = saving.save_nearest(options.destination(), remedy.chart, design.palette)
+  print("{message}\n{instructions.write(remedy.chart, design.palette)}\n{saved}")
   :charted
-}
-
-// A file to save. A sealed one only replaces a file whose seal is unbroken.
-data Output { name: Text, contents: Text, is_sealed: Bool = false }
-
-fn draw_pictures(name: Str, chart: Chart, palette: Palette) -> List<Output> {
-  [
-    Output { name: "{name}-chart.svg", contents: chart_picture.draw(chart, palette, name) },
-    Output { name: "{name}-preview.svg", contents: preview.draw(chart, palette, name) },
-  ]
-}
-
-// Changes no file if any of them would replace the user's own work.
-fn save(options: Options, outputs: [Output]) {
-  claim before io.save(file, _, _) { io.is_same_file(options.motif.path(), file) returned false }
-
-  {
-    for output in outputs { check_replaceable(options, output) }
-    io.make_folders(options.folder())
-
-    // If the run stops partway, earlier pictures mustn't be left beside a new file. They're emptied
-    // and not removed, so that one that's write-protected is left alone.
-    for output in reverse outputs[1..] { io.save(options.path_of(output), "") }
-    for output in outputs { io.save(options.path_of(output), output.contents) }
-  } catch io.Error(e) {
-    fail Failure { exit: :write_failed, message: "{e}" }
-  }
-}
-
-fn check_replaceable(options: Options, output: Output) {
-  file = options.path_of(output)
-  problem = if io.is_same_file(options.motif.path(), file) {
-    "is the drawing itself: rename it, or use another --out"
-  } else if output.is_sealed and not is_missing_or_sealed(file) {
-    "isn't as --nearest saved it: rename or remove it"
-  } else {
-    return
-  }
-
-  fail Failure { exit: :write_failed, message: "{output.name}{options.place()} {problem}" }
-}
-
-// Anything but a plain file is left unread, since a pipe could keep the run waiting.
-fn is_missing_or_sealed(file: Path) -> Bool {
-  found = io.stat(file) else return not io.exists(file)  // A link may lead nowhere.
-  found.kind is :file and seal.is_unbroken(io.read(file))
-}
-
-fn Options.folder(self) -> Path { @out?.path() else "." }
-
-fn Options.path_of(self, output: Output) -> Path { "{@folder()}/{output.name}" }
-
-// Names the pictures, and says where they are.
-fn Options.pictures(self, name: Str) -> Text { "{name}-chart.svg and {name}-preview.svg{@place()}" }
-
-fn Options.place(self) -> Text {
-  if @out is some(out) { " in {out.text()}" } else { "" }
-}
-
-// The file's name, without its folder or its extension.
-fn motif_name(path: Str) -> Str {
-  file = path.cut_last('/').1 else path
-  stem = file.cut_last('.').0
-  if stem.is_empty() { file } else { stem }
 }
 
 fn print(text: Str) {
   io.with_stdout(add => add(text)) catch e { fail Failure { exit: :write_failed, message: "{e}" } }
 }
 
+fn report(exit: Exit, message: Str) -> u8 {
+  io.report(exit.code, "knots: {system.unquoted_line(message)}")
+}
+
 pub fn main() -> u8 {
   options = cli.read<Options>("knots") catch e { return cli.report(e) }
-  exit = run(options) catch failure {
-    return io.report(failure.exit.code, "knots: {system.unquoted_line(failure.message)}")
+  exit = run(options) catch e {
+    return match e {
+      Failure(failure) => report(failure.exit, failure.message)
+      NotSaved(failure) => report(:write_failed, failure.message)
+    }
   }
 
   exit.code

@@ -20,9 +20,6 @@ test "a chevron gets the knots that every camper knows" with scenarios {
   expect_chart(chevron, "", steps, saved_pictures)
 }
 
-expect motif_name(each("heart", "heart.txt", "../a.b/heart", "/a/heart.txt")) == "heart"
-expect motif_name(".heart") == ".heart"
-
 test "a chart says when it goes through the motif more than once" with scenarios {
   with_motif("ABC\nCC\nBAB\nAA", () => {
     expect run_command("motif.txt").stdout.lines()[0]
