@@ -1,13 +1,13 @@
-// The colors that each segment might still have, with a trail of changes so that a wrong guess can
-// be taken back. This is the only code that rules a color out.
+// The colors that each segment might still have, with a trail of narrowings so that a wrong guess
+// can be taken back. This is the only code that rules a color out.
 import ./color { Color }
 import ./color_set { ColorSet }
 import ./network { Junction, Network, color_of }
 
-// `guess` is the color that was tried, or none if the change was forced.
-pub data Change { segment: Size, before: ColorSet, guess: Color? }
+// A segment lost colors. `guess` is the color that was tried, or none if the loss was forced.
+pub data Narrowing { segment: Size, before: ColorSet, guess: Color? }
 
-pub type Candidates { pub readonly sets: List<ColorSet>, pub readonly trail: List<Change> }
+pub type Candidates { pub readonly sets: List<ColorSet>, pub readonly trail: List<Narrowing> }
 
 // The search is sound because every coloring that fits the network is always in one of two states.
 // Either the sets allow it now, or it's postponed: taking back one of the guesses will bring it up.
@@ -15,13 +15,13 @@ pub spec fn allows(sets: [ColorSet], coloring: [Color]) -> Bool {
   every segment in 0..sets.size { sets[segment].has(color_of(coloring, segment)) }
 }
 
-pub spec fn is_postponed(sets: [ColorSet], trail: [Change], coloring: [Color]) -> Bool {
+pub spec fn is_postponed(sets: [ColorSet], trail: [Narrowing], coloring: [Color]) -> Bool {
   decreases trail.size
 
-  change = trail.last() else return false
-  earlier = undone(sets, change)
-  if change.guess is some(tried)
-      and tried != color_of(coloring, change.segment)
+  narrowing = trail.last() else return false
+  earlier = undone(sets, narrowing)
+  if narrowing.guess is some(tried)
+      and tried != color_of(coloring, narrowing.segment)
       and allows(earlier, coloring) {
     return true
   }
@@ -29,14 +29,14 @@ pub spec fn is_postponed(sets: [ColorSet], trail: [Change], coloring: [Color]) -
   is_postponed(earlier, trail[..trail.size - 1], coloring)
 }
 
-spec fn undone(sets: [ColorSet], change: Change) -> [ColorSet] {
+spec fn undone(sets: [ColorSet], narrowing: Narrowing) -> [ColorSet] {
   claim result.size == sets.size
   claim every at in 0..sets.size {
-    result[at] == if at == change.segment { change.before } else { sets[at] }
+    result[at] == if at == narrowing.segment { narrowing.before } else { sets[at] }
   }
 
-  if change.segment >= sets.size { return sets }
-  sets[..change.segment] + [change.before] + sets[change.segment + 1..]
+  if narrowing.segment >= sets.size { return sets }
+  sets[..narrowing.segment] + [narrowing.before] + sets[narrowing.segment + 1..]
 }
 
 pub spec fn Candidates.keeps(self, coloring: [Color]) -> Bool {
@@ -59,27 +59,27 @@ pub spec fn only_color(sets: [ColorSet], segment: Int) -> Color? {
   if set == ColorSet.only(color) { color } else { none }
 }
 
-// If the junction is broken, following up the changes from `first` on will lead to it.
+// If the junction is broken, following up the narrowings from `first` on will lead to it.
 pub spec fn Candidates.watches(self, junction: Junction, first: Int) -> Bool {
   not is_broken(junction, @sets)
     or any at in 0..@trail.size { at >= first and junction.meets(@trail[at].segment) }
 }
 
 // Whichever guess is taken back, the junction won't be broken then.
-pub spec fn can_go_back(junction: Junction, sets: [ColorSet], trail: [Change]) -> Bool {
+pub spec fn can_go_back(junction: Junction, sets: [ColorSet], trail: [Narrowing]) -> Bool {
   decreases trail.size
 
-  change = trail.last() else return true
-  earlier = undone(sets, change)
-  if change.guess is not none and is_broken(junction, earlier) { return false }
+  narrowing = trail.last() else return true
+  earlier = undone(sets, narrowing)
+  if narrowing.guess is not none and is_broken(junction, earlier) { return false }
   can_go_back(junction, earlier, trail[..trail.size - 1])
 }
 
-// Nothing has been guessed or taken back since `earlier`, and each change is on the trail.
+// Nothing has been guessed or taken back since `earlier`, and each narrowing is on the trail.
 pub spec fn Candidates.follows_from(self, earlier: Candidates) -> Bool {
   @sets.size == earlier.sets.size
     and @trail.size >= earlier.trail.size
-    and (every at, change in earlier.trail { @trail[at] == change })
+    and (every at, narrowing in earlier.trail { @trail[at] == narrowing })
     and (every segment in 0..@sets.size {
       @sets[segment] == earlier.sets[segment]
         or any at in earlier.trail.size..@trail.size { @trail[at].segment == segment }
@@ -170,7 +170,7 @@ fn Candidates.narrow(edit self, segment: Size, allowed: ColorSet) {
   before = @sets[segment]
   after = before.common(allowed)
   if after == before { return }
-  @trail.push(Change { segment, before, guess: none })
+  @trail.push(Narrowing { segment, before, guess: none })
   @sets[segment] = after
 }
 
@@ -187,12 +187,12 @@ pub fn Candidates.guess(edit self, segment: Size, color: Color) {
   }
 
   before = @sets[segment]
-  @trail.push(Change { segment, before, guess: color })
+  @trail.push(Narrowing { segment, before, guess: color })
   @sets[segment] = before.common(ColorSet.only(color))
 }
 
 // Undoes all that followed the latest guess, and rules that guess out, which is then the trail's
-// last change. Returns false if there was no guess to take back.
+// last narrowing. Returns false if there was no guess to take back.
 pub fn Candidates.backtrack(edit self) -> Bool {
   claim every coloring: [Color] {
     if is_postponed(old @sets, old @trail, coloring) { result and @keeps(coloring) }
@@ -205,21 +205,21 @@ pub fn Candidates.backtrack(edit self) -> Bool {
     }
   }
 
-  while @trail.pop() is some(change) {
+  while @trail.pop() is some(narrowing) {
     invariant every junction: Junction {
       if can_go_back(junction, old @sets, old @trail) { can_go_back(junction, @sets, @trail) }
     }
 
-    // Undoing a forced change loses no coloring that's postponed.
+    // Undoing a forced narrowing loses no coloring that's postponed.
     invariant every coloring: [Color] {
       if is_postponed(old @sets, old @trail, coloring) { is_postponed(@sets, @trail, coloring) }
     }
 
-    spec earlier = undone(@sets, change)
-    @sets[change.segment] = change.before
+    spec earlier = undone(@sets, narrowing)
+    @sets[narrowing.segment] = narrowing.before
     prove @sets == earlier
-    if change.guess is some(wrong) {
-      @narrow(change.segment, change.before.without(wrong))
+    if narrowing.guess is some(wrong) {
+      @narrow(narrowing.segment, narrowing.before.without(wrong))
       return true
     }
   }

@@ -15,8 +15,8 @@ const dead_ends_per_attempt = 50
 // Each dead end counts for this much more than the one before, so that old ones fade.
 const blame_growth = 1.01
 
-// Following up a change takes about as long as looking at this many segments for a guess.
-const work_per_change = 40
+// Following up a narrowing takes about as long as looking at this many segments for a guess.
+const work_per_narrowing = 40
 
 pub type Answer = colored(List<Color>) | uncolorable | undecided
 
@@ -94,7 +94,7 @@ fn attempt(
   }
 
   var candidates = Candidates(network)
-  patience.spend(work_per_change * network.junctions.size)
+  patience.spend(work_per_narrowing * network.junctions.size)
   for step, junction in network.junctions {
     invariant every done in 0..step { candidates.watches(network.junctions[done], 0) }
     invariant every other in network.junctions {
@@ -108,7 +108,8 @@ fn attempt(
     if not candidates.revise(junction) { return :uncolorable }
   }
 
-  var unseen: Size = 0, dead_ends = 0  // `unseen` is the first change that hasn't been followed up.
+  // `unseen` is the first narrowing that hasn't been followed up.
+  var unseen: Size = 0, dead_ends = 0
   while dead_ends < allowance and not patience.has_run_out() and not deadline.has_passed() {
     invariant every junction in network.junctions {
       candidates.watches(junction, unseen)
@@ -120,7 +121,7 @@ fn attempt(
     }
 
     dead_end = follow_up(network, guide.touching, edit candidates, unseen)
-    patience.spend(work_per_change * (candidates.trail.size - unseen))
+    patience.spend(work_per_narrowing * (candidates.trail.size - unseen))
     if dead_end is some(stuck) {
       if not candidates.backtrack() { return :uncolorable }
       guide.blame(stuck)
@@ -147,7 +148,7 @@ fn remaining_colors(sets: [ColorSet]) -> List<Color> {
   sets.map(set => set.first() else panic("one color is left"))
 }
 
-// Revises the junctions beside each change from `first` on, including the changes that this makes.
+// Revises the junctions beside each narrowing from `first` on, including those that this makes.
 // Returns a junction where no knot fits, if it comes to one.
 fn follow_up(
   network: Network,
@@ -189,7 +190,7 @@ fn follow_up(
 
     steps = touching[candidates.trail[at].segment]
     for next, step in steps {
-      // A broken junction is beside a later change, or is still to come in this loop.
+      // A broken junction is beside a later narrowing, or is still to come in this loop.
       invariant every other, junction in network.junctions {
         if (old candidates).watches(junction, first) {
           candidates.watches(junction, at + 1)
