@@ -2,7 +2,7 @@
 import ./color { Color }
 import ./color_set { ColorSet }
 import ./motif { Motif }
-import ./soundness { has_no_chart }
+import ./proofs/soundness { has_no_chart }
 
 // A drawing, the colors whose knots mustn't change, and whether it has to stay mirrored.
 pub data Original { motif: Motif, kept: ColorSet, stays_mirrored: Bool = false }

@@ -7,17 +7,17 @@
 //
 // Plain stretches can make that take minutes, so a narrow motif goes to the sieve if it's slow.
 import ./chart { Chart }
-import ./closing { colored_loop_is_a_chart }
 import ./color { Color }
 import ./deadline { Deadline }
 import ./motif { Motif }
 import ./network { Network }
 import ./patience { Patience }
 import ./plan { Plan, follows, repeats }
+import ./proofs/closing { colored_loop_is_a_chart }
+import ./proofs/soundness { has_no_chart, uncolorable_band_has_no_chart }
 import ./sieve
 import ./simplify
 import ./solver { Solver }
-import ./soundness { has_no_chart, uncolorable_band_has_no_chart }
 
 // A question gets this many attempts in its first round, and twice as many in each one after.
 const first_attempts = 32

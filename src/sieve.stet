@@ -10,7 +10,7 @@ import ./motif { Motif }
 import ./network { segment_at }
 import ./orders { Orders, is_knot }
 import ./plan { Plan, cell_at, follows, repeats }
-import ./soundness { has_no_chart, knot_passes_its_colors, segment_color }
+import ./proofs/soundness { has_no_chart, knot_passes_its_colors, segment_color }
 
 // This bounds both the time and the memory for one copy, which is 32 MB. It's enough for 40 rows of
 // 8 strings in five colors, 10 in four or 12 in three.

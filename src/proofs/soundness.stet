@@ -1,10 +1,10 @@
 // Why a band with no coloring rules out every chart. Tie a chart over and over, and note the color
 // of each segment: that's a coloring of the band, however long the band or the chart is.
-import ./color { Color }
-import ./color_set { ColorSet }
-import ./motif { Motif }
-import ./network { Network, color_of, segment_at }
-import ./plan { Plan, cell_at, color_at, follows, is_as_drawn, repeats }
+import ../color { Color }
+import ../color_set { ColorSet }
+import ../motif { Motif }
+import ../network { Network, color_of, segment_at }
+import ../plan { Plan, cell_at, color_at, follows, is_as_drawn, repeats }
 
 // No starting order and no knots, however many, show the motif and bring the colors back.
 pub spec fn has_no_chart(motif: Motif) -> Bool {
