@@ -2,7 +2,6 @@
 import cli
 import io
 import system
-import ./clash
 import ./color
 import ./color_set { ColorSet }
 import ./deadline { Deadline }
@@ -12,7 +11,8 @@ import ./motif_file { Design }
 import ./nearest
 import ./nearest_messages
 import ./saving { Destination, NotSaved }
-import ./search { Untieable }
+import ./search/clash
+import ./search/search { Untieable }
 
 // Finds the strings and knots that tie a motif as a friendship bracelet.
 data Options {

@@ -6,11 +6,11 @@
 import ./chart { Chart }
 import ./color_set { ColorSet }
 import ./deadline { Deadline }
-import ./network { Network }
 import ./proofs/soundness { has_no_chart }
 import ./puzzle { Goal, Puzzle, Solution }
 import ./recoloring { Change, Original, impossible_drawing_needs_a_change }
-import ./search { Untieable }
+import ./search/network { Network }
+import ./search/search { Untieable }
 
 // A chart of the drawing with these changes.
 pub data Remedy { changes: List<Change>, chart: Chart }

@@ -2,7 +2,7 @@ import ./deadline { Deadline }
 import ./motif_file
 import ./nearest { Remedy }
 import ./recoloring { Change, Original }
-import ./search
+import ./search/search
 
 test "changes are counted from 1 with the dots, and lost letters are listed by the alphabet" {
   drawing = motif_file.parse(" . Y\nR R\n R R\nB R").motif

@@ -10,11 +10,11 @@ import ./counter { Counter, completing_is_right, held }
 import ./deadline { Deadline }
 import ./formula { Literal }
 import ./motif { Motif }
-import ./network { Junction, Network, segment_at }
 import ./plan { Plan, cell_at, follows, repeats }
 import ./proofs/soundness { has_no_chart, knot_passes_its_colors, segment_color }
 import ./recoloring { Change, Original }
 import ./sat { Sat }
+import ./search/network { Junction, Network, segment_at }
 
 // What the changes have to be. A tie is only with changes that are as few as can be.
 pub type Goal = fewer_than(Size) | win_tie(List<Change>)

@@ -1,7 +1,7 @@
 import random
 import ./color_set { ColorSet }
 import ./motif_file
-import ./solver { Solver }
+import ./search/backtracking/solver { Solver }
 import ./testing/brute_force { Drawing }
 
 fn loop_puzzle(original: Original, copies: Size) -> Puzzle {

@@ -3,8 +3,8 @@
 // return.
 import ../color { Color }
 import ../motif { Motif }
-import ../network { Network, color_of, looped_segment_at }
 import ../plan { Plan, cell_at, color_at, follows, is_as_drawn, repeats }
+import ../search/network { Network, color_of, looped_segment_at }
 
 pub proof fn colored_loop_is_a_chart(
   network: Network,

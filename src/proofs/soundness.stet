@@ -3,8 +3,8 @@
 import ../color { Color }
 import ../color_set { ColorSet }
 import ../motif { Motif }
-import ../network { Network, color_of, segment_at }
 import ../plan { Plan, cell_at, color_at, follows, is_as_drawn, repeats }
+import ../search/network { Network, color_of, segment_at }
 
 // No starting order and no knots, however many, show the motif and bring the colors back.
 pub spec fn has_no_chart(motif: Motif) -> Bool {

@@ -6,7 +6,7 @@ import ../color { Palette }
 import ../deadline { Deadline }
 import ../motif { Motif }
 import ../motif_file
-import ../search
+import ../search/search
 
 // Each row has a letter or a dot for each knot.
 pub data Sample { strings: Int, is_indented: Bool = false, rows: List<Text> }

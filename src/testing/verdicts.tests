@@ -1,7 +1,7 @@
 // The search's verdict on an impossible motif, for the tests of the modules that go on from there.
 import ../deadline { Deadline }
 import ../motif { Motif }
-import ../search { Untieable }
+import ../search/search { Untieable }
 
 pub fn verdict_on(motif: Motif) -> Untieable {
   :impossible(untieable, _) =

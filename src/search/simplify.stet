@@ -1,9 +1,9 @@
 // Makes a chart easier to tie. The first coloring that's found has knots that turn back for no
 // reason, so this asks for plain knots wherever they can be had with little work.
-import ./color { Color }
-import ./deadline { Deadline }
+import ../color { Color }
+import ../deadline { Deadline }
+import ./backtracking/solver { Solver }
 import ./network { Junction, Network }
-import ./solver { Solver }
 
 // Returns a coloring of the same network. If time runs out, that's the best one so far.
 pub fn prefer_plain_knots(network: Network, coloring: [Color], deadline: Deadline) -> List<Color> {

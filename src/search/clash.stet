@@ -1,8 +1,8 @@
 // Finds the knots that make a motif impossible, so that its author knows what to redraw.
-import ./deadline { Deadline }
-import ./instructions
-import ./motif { Cell, Motif }
-import ./patience { Patience }
+import ../deadline { Deadline }
+import ../instructions
+import ../motif { Cell, Motif }
+import ./backtracking/patience { Patience }
 import ./search { Untieable }
 
 // Each cell of `part` is as it is in `whole`, or else is free.

@@ -1,8 +1,8 @@
 import random
-import ./chart { Chart }
-import ./motif_file
-import ./network { Network }
-import ./testing/brute_force { Drawing }
+import ../../chart { Chart }
+import ../../motif_file
+import ../../testing/brute_force { Drawing }
+import ../network { Network }
 
 test "the verdict is that of the slow model, and a loop is a chart" {
   var rng = random.new(3), loops = List<Int>(), ends = List<Int>()

@@ -1,8 +1,8 @@
 import random
-import ./motif_file
-import ./testing/brute_force { Drawing }
-import ./testing/samples
-import ./testing/ticking { TickingClock }
+import ../motif_file
+import ../testing/brute_force { Drawing }
+import ../testing/samples
+import ../testing/ticking { TickingClock }
 
 fn search(rows: Str) -> Outcome { find_chart(motif_file.parse(rows).motif, Deadline.after(1s)) }
 

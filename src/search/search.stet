@@ -6,18 +6,18 @@
 // so a band that can go on for long enough has to repeat one. Given time, one side always wins.
 //
 // Plain stretches can make that take minutes, so a narrow motif goes to the sieve if it's slow.
-import ./chart { Chart }
-import ./color { Color }
-import ./deadline { Deadline }
-import ./motif { Motif }
+import ../chart { Chart }
+import ../color { Color }
+import ../deadline { Deadline }
+import ../motif { Motif }
+import ../plan { Plan, follows, repeats }
+import ../proofs/closing { colored_loop_is_a_chart }
+import ../proofs/soundness { has_no_chart, uncolorable_band_has_no_chart }
+import ./backtracking/patience { Patience }
+import ./backtracking/solver { Solver }
 import ./network { Network }
-import ./patience { Patience }
-import ./plan { Plan, follows, repeats }
-import ./proofs/closing { colored_loop_is_a_chart }
-import ./proofs/soundness { has_no_chart, uncolorable_band_has_no_chart }
-import ./sieve
+import ./sieve/sieve
 import ./simplify
-import ./solver { Solver }
 
 // A question gets this many attempts in its first round, and twice as many in each one after.
 const first_attempts = 32

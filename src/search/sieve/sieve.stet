@@ -4,13 +4,13 @@
 // If a copy leaves them all, each can be reached from another, so some of them form a loop.
 part proofs/sieve
 
-import ./color { Color }
-import ./deadline { Deadline }
-import ./motif { Motif }
-import ./network { segment_at }
+import ../../color { Color }
+import ../../deadline { Deadline }
+import ../../motif { Motif }
+import ../../plan { Plan, cell_at, follows, repeats }
+import ../../proofs/soundness { has_no_chart, knot_passes_its_colors, segment_color }
+import ../network { segment_at }
 import ./orders { Orders, is_knot }
-import ./plan { Plan, cell_at, follows, repeats }
-import ./proofs/soundness { has_no_chart, knot_passes_its_colors, segment_color }
 
 // This bounds both the time and the memory for one copy, which is 32 MB. It's enough for 40 rows of
 // 8 strings in five colors, 10 in four or 12 in three.

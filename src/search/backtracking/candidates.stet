@@ -1,8 +1,8 @@
 // The colors that each segment might still have, with a trail of narrowings so that a wrong guess
 // can be taken back. This is the only code that rules a color out.
-import ./color { Color }
-import ./color_set { ColorSet }
-import ./network { Junction, Network, color_of }
+import ../../color { Color }
+import ../../color_set { ColorSet }
+import ../network { Junction, Network, color_of }
 
 // A segment lost colors. `guess` is the color that was tried, or none if the loss was forced.
 pub data Narrowing { segment: Size, before: ColorSet, guess: Color? }

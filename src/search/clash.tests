@@ -1,9 +1,9 @@
 import random
-import ./color
-import ./motif_file
-import ./testing/brute_force { Drawing }
-import ./testing/ticking { TickingClock }
-import ./testing/verdicts { verdict_on }
+import ../color
+import ../motif_file
+import ../testing/brute_force { Drawing }
+import ../testing/ticking { TickingClock }
+import ../testing/verdicts { verdict_on }
 
 fn narrowed(untieable: Untieable, limit: Duration = 1s) -> Untieable {
   narrow(untieable, search.patience_with(untieable.motif), Deadline.after(limit))

@@ -5,9 +5,9 @@
 // an order to another row and shifts it along, which can be done for a whole row at once.
 part proofs/orders
 
+import ../../color { Color }
+import ../../motif { Cell }
 import ./bits { Bits }
-import ./color { Color }
-import ./motif { Cell }
 
 pub type Orders {
   strings: Size,
