@@ -8,8 +8,8 @@ import ./deadline { Deadline }
 import ./instructions
 import ./motif { Motif }
 import ./motif_file { Design }
-import ./nearest
-import ./nearest_messages
+import ./nearest/nearest
+import ./nearest/nearest_messages
 import ./saving { Destination, NotSaved }
 import ./search/clash
 import ./search/search { Untieable }

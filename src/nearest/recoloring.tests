@@ -1,5 +1,5 @@
-import ./color
-import ./motif_file
+import ../color
+import ../motif_file
 
 fn original(rows: Str, kept: Str = "") -> Original {
   Original {

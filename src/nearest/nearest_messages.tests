@@ -1,8 +1,8 @@
-import ./deadline { Deadline }
-import ./motif_file
+import ../deadline { Deadline }
+import ../motif_file
+import ../search/search
 import ./nearest { Remedy }
 import ./recoloring { Change, Original }
-import ./search/search
 
 test "changes are counted from 1 with the dots, and lost letters are listed by the alphabet" {
   drawing = motif_file.parse(" . Y\nR R\n R R\nB R").motif

@@ -1,8 +1,8 @@
 import random
-import ./color_set { ColorSet }
-import ./motif_file
-import ./search/backtracking/solver { Solver }
-import ./testing/brute_force { Drawing }
+import ../color_set { ColorSet }
+import ../motif_file
+import ../search/backtracking/solver { Solver }
+import ../testing/brute_force { Drawing }
 
 fn loop_puzzle(original: Original, copies: Size) -> Puzzle {
   Puzzle(original, Network.looped(original.motif, copies), Deadline.after(1s))

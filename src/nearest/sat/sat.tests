@@ -1,5 +1,5 @@
 import random
-import ./testing/ticking { TickingClock }
+import ../../testing/ticking { TickingClock }
 
 fn satisfies(values: [Bool], clauses: [List<Literal>]) -> Bool {
   clauses.all(clause => clause.any(literal => values[literal.variable] == literal.value))

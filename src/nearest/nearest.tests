@@ -1,9 +1,9 @@
 import random
-import ./color { Color }
-import ./motif_file
-import ./testing/brute_force { Drawing, Edit }
-import ./testing/ticking { TickingClock }
-import ./testing/verdicts { verdict_on }
+import ../color { Color }
+import ../motif_file
+import ../testing/brute_force { Drawing, Edit }
+import ../testing/ticking { TickingClock }
+import ../testing/verdicts { verdict_on }
 
 // The remedy's chart has to be of the drawing with just these edits, and in its colors.
 fn edits_in(remedy: Remedy, drawing: Drawing) -> List<Edit> {

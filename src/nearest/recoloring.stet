@@ -1,8 +1,8 @@
 // The changes that may be made to a drawing, and which of them look like mistakes.
-import ./color { Color }
-import ./color_set { ColorSet }
-import ./motif { Motif }
-import ./proofs/soundness { has_no_chart }
+import ../color { Color }
+import ../color_set { ColorSet }
+import ../motif { Motif }
+import ../proofs/soundness { has_no_chart }
 
 // A drawing, the colors whose knots mustn't change, and whether it has to stay mirrored.
 pub data Original { motif: Motif, kept: ColorSet, stays_mirrored: Bool = false }

@@ -1,7 +1,7 @@
 // Limits how many of some literals hold. Each half of them is counted by itself, and the two counts
 // are added up. A count is a *tally*: a list of literals, of which the first holds if the count is
 // at least 1, the second if it's at least 2, and so on.
-import ./deadline { Deadline }
+import ../../deadline { Deadline }
 import ./formula { Literal, is_met }
 import ./sat { Sat }
 

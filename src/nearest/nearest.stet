@@ -3,14 +3,14 @@
 // As in search.stet, each length has two questions. A loop of that many copies gives charts, each
 // nearer than the last, until it has no more. If nothing nearer can even be tied for one more copy,
 // then no chart of any length is nearer. Otherwise the next length is tried.
-import ./chart { Chart }
-import ./color_set { ColorSet }
-import ./deadline { Deadline }
-import ./proofs/soundness { has_no_chart }
+import ../chart { Chart }
+import ../color_set { ColorSet }
+import ../deadline { Deadline }
+import ../proofs/soundness { has_no_chart }
+import ../search/network { Network }
+import ../search/search { Untieable }
 import ./puzzle { Goal, Puzzle, Solution }
 import ./recoloring { Change, Original, impossible_drawing_needs_a_change }
-import ./search/network { Network }
-import ./search/search { Untieable }
 
 // A chart of the drawing with these changes.
 pub data Remedy { changes: List<Change>, chart: Chart }

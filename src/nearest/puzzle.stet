@@ -5,16 +5,16 @@
 // needs its string to show, since the search is quicker when it needn't choose.
 part proofs/puzzle
 
-import ./color { Color }
-import ./counter { Counter, completing_is_right, held }
-import ./deadline { Deadline }
-import ./formula { Literal }
-import ./motif { Motif }
-import ./plan { Plan, cell_at, follows, repeats }
-import ./proofs/soundness { has_no_chart, knot_passes_its_colors, segment_color }
+import ../color { Color }
+import ../deadline { Deadline }
+import ../motif { Motif }
+import ../plan { Plan, cell_at, follows, repeats }
+import ../proofs/soundness { has_no_chart, knot_passes_its_colors, segment_color }
+import ../search/network { Junction, Network, segment_at }
 import ./recoloring { Change, Original }
-import ./sat { Sat }
-import ./search/network { Junction, Network, segment_at }
+import ./sat/counter { Counter, completing_is_right, held }
+import ./sat/formula { Literal }
+import ./sat/sat { Sat }
 
 // What the changes have to be. A tie is only with changes that are as few as can be.
 pub type Goal = fewer_than(Size) | win_tie(List<Change>)
