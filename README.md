@@ -62,7 +62,7 @@ With hundreds of rows, tidying the chart or the clash can use up the limit.
   same column, and the last row isn't compared with the first. A lost indent goes unnoticed where no
   later row contradicts it, as in a motif of two rows. Other spaces don't matter.
 - `Y = gold` gives a letter a CSS color. Every letter starts with one, such as **R**ed, **O**range,
-  **Y**ellow, **G**reen, **B**lue, **P**urple, **W**hite and blac**K**. src/color.stet has the rest.
+  **Y**ellow, **G**reen, **B**lue, **P**urple, **W**hite and blac**K**. src/bracelet/color.stet has the rest.
 - A line that starts with `#` is a comment.
 
 Some motifs only bring their strings back after two or more copies. The chart is then that long.
@@ -173,8 +173,8 @@ the verdict and its chart or clash, before anything is printed, drawn or saved. 
 the search reaches a verdict, that a tie goes the right way, that a clash is any smaller than the
 motif, or that the program never crashes.
 
-src/plan.stet defines what it means to tie a motif, src/stagger.stet what staggered rows are, and
-src/recoloring.stet which changes are allowed.
+src/bracelet/plan.stet defines what it means to tie a motif, src/bracelet/stagger.stet what staggered rows are, and
+src/nearest/recoloring.stet which changes are allowed.
 
 ## What's only tested
 

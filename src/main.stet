@@ -2,12 +2,12 @@
 import cli
 import io
 import system
-import ./color
-import ./color_set { ColorSet }
+import ./bracelet/color
+import ./bracelet/color_set { ColorSet }
+import ./bracelet/motif { Motif }
 import ./deadline { Deadline }
-import ./instructions
-import ./motif { Motif }
-import ./motif_file { Design }
+import ./formats/instructions
+import ./formats/motif_file { Design }
 import ./nearest/nearest
 import ./nearest/nearest_messages
 import ./saving { Destination, NotSaved }

@@ -2,12 +2,12 @@
 // partway never leaves the files of two bracelets.
 import cli
 import io
-import ./chart { Chart }
-import ./chart_picture
-import ./color { Palette }
-import ./motif_file { Design }
-import ./preview
-import ./seal
+import ./bracelet/chart { Chart }
+import ./bracelet/color { Palette }
+import ./formats/chart_picture
+import ./formats/motif_file { Design }
+import ./formats/preview
+import ./formats/seal
 
 // The files are named after the drawing. With no folder, they go in the current one.
 pub data Destination { drawing: cli.File, folder: cli.File? }

@@ -1,6 +1,6 @@
 // --mirror: its changes, how its verdicts are worded, and the drawings that it refuses.
 import server/scenarios { CommandResult, read_file, run_command }
-import ../seal
+import ../formats/seal
 import ../testing/command { charted, expect_chart, nearest_files, saved_nearest, with_motif }
 import ../testing/drawings { bow, daisy, four_colors_on_three_strings, tulip }
 

@@ -1,6 +1,6 @@
 // --nearest by itself. keep.tests and mirror.tests have the options that go with it.
 import server/scenarios { read_file, run_command }
-import ../seal
+import ../formats/seal
 import ../testing/command {
   charted, expect_chart, nearest_files, pictures, saved_nearest, with_motif,
 }

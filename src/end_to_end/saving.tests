@@ -2,10 +2,10 @@
 import file_details
 import system
 import server/scenarios { CommandResult, read_file, run_command }
-import ../chart_picture
-import ../instructions
+import ../formats/chart_picture
+import ../formats/instructions
+import ../formats/preview
 import ../main
-import ../preview
 import ../testing/command { charted, nearest_files, pictures, saved_pictures, with_motif }
 import ../testing/drawings { beads, chevron, dots, four_colors_on_three_strings, tulip }
 import ../testing/samples

@@ -1,12 +1,12 @@
 // What a run says and saves when its time runs out, at each stage of the search.
 import server/scenarios { CommandResult, read_file, run_command }
-import ../chart { Chart }
-import ../chart_picture
-import ../color
+import ../bracelet/chart { Chart }
+import ../bracelet/color
+import ../bracelet/plan { Knot, Plan }
+import ../formats/chart_picture
+import ../formats/motif_file
+import ../formats/preview
 import ../main
-import ../motif_file
-import ../plan { Knot, Plan }
-import ../preview
 import ../testing/command { nearest_files, with_motif }
 import ../testing/drawings { chevron, dots, four_colors_on_three_strings }
 import ../testing/samples

@@ -3,8 +3,8 @@
 // As in search.stet, each length has two questions. A loop of that many copies gives charts, each
 // nearer than the last, until it has no more. If nothing nearer can even be tied for one more copy,
 // then no chart of any length is nearer. Otherwise the next length is tried.
-import ../chart { Chart }
-import ../color_set { ColorSet }
+import ../bracelet/chart { Chart }
+import ../bracelet/color_set { ColorSet }
 import ../deadline { Deadline }
 import ../proofs/soundness { has_no_chart }
 import ../search/network { Network }

@@ -1,6 +1,6 @@
 import random
-import ../color { Color }
-import ../motif_file
+import ../bracelet/color { Color }
+import ../formats/motif_file
 import ../testing/brute_force { Drawing, Edit }
 import ../testing/ticking { TickingClock }
 import ../testing/verdicts { verdict_on }

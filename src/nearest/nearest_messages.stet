@@ -1,7 +1,7 @@
 // All that --nearest says of its outcome, before any steps.
-import ../color
-import ../color_set { ColorSet }
-import ../motif { Motif }
+import ../bracelet/color
+import ../bracelet/color_set { ColorSet }
+import ../bracelet/motif { Motif }
 import ./nearest { Certainty, Outcome }
 
 pub fn explain(drawing: Motif, kept: ColorSet, outcome: Outcome, time_limit: Duration) -> Text {

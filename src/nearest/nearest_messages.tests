@@ -1,5 +1,5 @@
 import ../deadline { Deadline }
-import ../motif_file
+import ../formats/motif_file
 import ../search/search
 import ./nearest { Remedy }
 import ./recoloring { Change, Original }

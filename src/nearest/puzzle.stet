@@ -5,10 +5,10 @@
 // needs its string to show, since the search is quicker when it needn't choose.
 part proofs/puzzle
 
-import ../color { Color }
+import ../bracelet/color { Color }
+import ../bracelet/motif { Motif }
+import ../bracelet/plan { Plan, cell_at, follows, repeats }
 import ../deadline { Deadline }
-import ../motif { Motif }
-import ../plan { Plan, cell_at, follows, repeats }
 import ../proofs/soundness { has_no_chart, knot_passes_its_colors, segment_color }
 import ../search/network { Junction, Network, segment_at }
 import ./recoloring { Change, Original }

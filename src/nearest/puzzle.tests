@@ -1,6 +1,6 @@
 import random
-import ../color_set { ColorSet }
-import ../motif_file
+import ../bracelet/color_set { ColorSet }
+import ../formats/motif_file
 import ../search/backtracking/solver { Solver }
 import ../testing/brute_force { Drawing }
 

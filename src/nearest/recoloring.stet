@@ -1,7 +1,7 @@
 // The changes that may be made to a drawing, and which of them look like mistakes.
-import ../color { Color }
-import ../color_set { ColorSet }
-import ../motif { Motif }
+import ../bracelet/color { Color }
+import ../bracelet/color_set { ColorSet }
+import ../bracelet/motif { Motif }
 import ../proofs/soundness { has_no_chart }
 
 // A drawing, the colors whose knots mustn't change, and whether it has to stay mirrored.

@@ -1,5 +1,5 @@
-import ../color
-import ../motif_file
+import ../bracelet/color
+import ../formats/motif_file
 
 fn original(rows: Str, kept: Str = "") -> Original {
   Original {

@@ -1,9 +1,9 @@
 // Why a coloring of a looped network is a chart. Tie the knots that are read off it, and each
 // string has the color of the segment that it's in. The last segments are the first, so the colors
 // return.
-import ../color { Color }
-import ../motif { Motif }
-import ../plan { Plan, cell_at, color_at, follows, is_as_drawn, repeats }
+import ../bracelet/color { Color }
+import ../bracelet/motif { Motif }
+import ../bracelet/plan { Plan, cell_at, color_at, follows, is_as_drawn, repeats }
 import ../search/network { Network, color_of, looped_segment_at }
 
 pub proof fn colored_loop_is_a_chart(

@@ -1,9 +1,9 @@
 // Why a band with no coloring rules out every chart. Tie a chart over and over, and note the color
 // of each segment: that's a coloring of the band, however long the band or the chart is.
-import ../color { Color }
-import ../color_set { ColorSet }
-import ../motif { Motif }
-import ../plan { Plan, cell_at, color_at, follows, is_as_drawn, repeats }
+import ../bracelet/color { Color }
+import ../bracelet/color_set { ColorSet }
+import ../bracelet/motif { Motif }
+import ../bracelet/plan { Plan, cell_at, color_at, follows, is_as_drawn, repeats }
 import ../search/network { Network, color_of, segment_at }
 
 // No starting order and no knots, however many, show the motif and bring the colors back.

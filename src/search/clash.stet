@@ -1,7 +1,7 @@
 // Finds the knots that make a motif impossible, so that its author knows what to redraw.
+import ../bracelet/motif { Cell, Motif }
 import ../deadline { Deadline }
-import ../instructions
-import ../motif { Cell, Motif }
+import ../formats/instructions
 import ./backtracking/patience { Patience }
 import ./search { Untieable }
 

@@ -1,6 +1,6 @@
 import random
-import ../color
-import ../motif_file
+import ../bracelet/color
+import ../formats/motif_file
 import ../testing/brute_force { Drawing }
 import ../testing/ticking { TickingClock }
 import ../testing/verdicts { verdict_on }

@@ -1,10 +1,10 @@
 // Turns tying into coloring. Cut every string at every knot, and the pieces are *segments*. To tie
 // the motif is to color them so that the two colors that enter each knot also leave it, and one of
 // the two is the color that the motif wants there. The knots can then be read off the colors.
-import ../color { Color }
-import ../color_set { ColorSet }
-import ../motif { Cell, Motif }
-import ../plan { Knot, Plan, cell_at }
+import ../bracelet/color { Color }
+import ../bracelet/color_set { ColorSet }
+import ../bracelet/motif { Cell, Motif }
+import ../bracelet/plan { Knot, Plan, cell_at }
 
 // The four segments that meet at a knot, and the colors that it may show.
 pub data Junction {

@@ -1,4 +1,4 @@
-import ../motif_file
+import ../formats/motif_file
 
 fn wiring(network: Network) -> List<[Size; 4]> {
   network.junctions.map(junction => junction.segments())

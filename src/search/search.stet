@@ -6,11 +6,11 @@
 // so a band that can go on for long enough has to repeat one. Given time, one side always wins.
 //
 // Plain stretches can make that take minutes, so a narrow motif goes to the sieve if it's slow.
-import ../chart { Chart }
-import ../color { Color }
+import ../bracelet/chart { Chart }
+import ../bracelet/color { Color }
+import ../bracelet/motif { Motif }
+import ../bracelet/plan { Plan, follows, repeats }
 import ../deadline { Deadline }
-import ../motif { Motif }
-import ../plan { Plan, follows, repeats }
 import ../proofs/closing { colored_loop_is_a_chart }
 import ../proofs/soundness { has_no_chart, uncolorable_band_has_no_chart }
 import ./backtracking/patience { Patience }

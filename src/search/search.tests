@@ -1,5 +1,5 @@
 import random
-import ../motif_file
+import ../formats/motif_file
 import ../testing/brute_force { Drawing }
 import ../testing/samples
 import ../testing/ticking { TickingClock }

@@ -1,6 +1,6 @@
 // Makes a chart easier to tie. The first coloring that's found has knots that turn back for no
 // reason, so this asks for plain knots wherever they can be had with little work.
-import ../color { Color }
+import ../bracelet/color { Color }
 import ../deadline { Deadline }
 import ./backtracking/solver { Solver }
 import ./network { Junction, Network }

@@ -1,4 +1,4 @@
-import ../motif_file
+import ../formats/motif_file
 
 // The codes of the knots for one copy of a motif, after simplifying for at most this long.
 fn simplified(rows: Str, limit: Duration) -> Text {

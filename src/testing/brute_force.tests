@@ -1,7 +1,7 @@
 // Decides small motifs by trying every order of the strings. It shares nothing with the search.
 import random
-import ../color { Color }
-import ../motif { Motif }
+import ../bracelet/color { Color }
+import ../bracelet/motif { Motif }
 
 // The rows use colors from 0 up to `colors`.
 pub data Drawing { strings: Size, colors: Int, is_indented: Bool, rows: List<List<Color?>> }

@@ -1,11 +1,11 @@
 // Motifs for the tests of the steps and the pictures, a model that ties them, and a way to read the
 // pictures back.
 import random
-import ../chart { Chart }
-import ../color { Palette }
+import ../bracelet/chart { Chart }
+import ../bracelet/color { Palette }
+import ../bracelet/motif { Motif }
 import ../deadline { Deadline }
-import ../motif { Motif }
-import ../motif_file
+import ../formats/motif_file
 import ../search/search
 
 // Each row has a letter or a dot for each knot.

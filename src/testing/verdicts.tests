@@ -1,6 +1,6 @@
 // The search's verdict on an impossible motif, for the tests of the modules that go on from there.
+import ../bracelet/motif { Motif }
 import ../deadline { Deadline }
-import ../motif { Motif }
 import ../search/search { Untieable }
 
 pub fn verdict_on(motif: Motif) -> Untieable {

@@ -1,7 +1,7 @@
 // The colors that each segment might still have, with a trail of narrowings so that a wrong guess
 // can be taken back. This is the only code that rules a color out.
-import ../../color { Color }
-import ../../color_set { ColorSet }
+import ../../bracelet/color { Color }
+import ../../bracelet/color_set { ColorSet }
 import ../network { Junction, Network, color_of }
 
 // A segment lost colors. `guess` is the color that was tried, or none if the loss was forced.

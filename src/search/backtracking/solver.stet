@@ -1,8 +1,8 @@
 // Colors a network by guessing and backtracking. It gives up on an attempt that goes badly and
 // starts again, beginning with the segments that gave the most trouble.
 import random
-import ../../color { Color }
-import ../../color_set { ColorSet }
+import ../../bracelet/color { Color }
+import ../../bracelet/color_set { ColorSet }
 import ../../deadline { Deadline }
 import ../network { Junction, Network }
 import ./candidates { Candidates, allows, can_go_back, is_broken, is_postponed, only_color }

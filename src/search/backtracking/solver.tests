@@ -1,5 +1,5 @@
-import ../../chart { Chart }
-import ../../motif_file
+import ../../bracelet/chart { Chart }
+import ../../formats/motif_file
 
 test "a coloring of a looped band is a chart" {
   chevron = motif_file.parse("RGGR\nRGR\nYRRY\nYRY\nBYYB\nBYB\nGBBG\nGBG").motif

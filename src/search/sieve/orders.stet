@@ -5,8 +5,8 @@
 // an order to another row and shifts it along, which can be done for a whole row at once.
 part proofs/orders
 
-import ../../color { Color }
-import ../../motif { Cell }
+import ../../bracelet/color { Color }
+import ../../bracelet/motif { Cell }
 import ./bits { Bits }
 
 pub type Orders {

@@ -4,10 +4,10 @@
 // If a copy leaves them all, each can be reached from another, so some of them form a loop.
 part proofs/sieve
 
-import ../../color { Color }
+import ../../bracelet/color { Color }
+import ../../bracelet/motif { Motif }
+import ../../bracelet/plan { Plan, cell_at, follows, repeats }
 import ../../deadline { Deadline }
-import ../../motif { Motif }
-import ../../plan { Plan, cell_at, follows, repeats }
 import ../../proofs/soundness { has_no_chart, knot_passes_its_colors, segment_color }
 import ../network { segment_at }
 import ./orders { Orders, is_knot }

@@ -1,6 +1,6 @@
 import random
-import ../../chart { Chart }
-import ../../motif_file
+import ../../bracelet/chart { Chart }
+import ../../formats/motif_file
 import ../../testing/brute_force { Drawing }
 import ../network { Network }
 

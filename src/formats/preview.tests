@@ -1,4 +1,4 @@
-import ./testing/samples { Band, Sample, attributes, integers }
+import ../testing/samples { Band, Sample, attributes, integers }
 
 // A sample's preview, and the band that it should show. `left` and `top` are the x of the first
 // string and the y of the first row, as the first knot gives them.

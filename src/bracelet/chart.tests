@@ -1,5 +1,5 @@
+import ../formats/motif_file
 import ./color
-import ./motif_file
 
 // Checks a plan that's written as its starting letters and its knots' codes.
 fn chart_of(rows: Str, start: Str, codes: Str) -> Chart? {

@@ -1,4 +1,4 @@
-import ./testing/samples { Move, Sample, Yarn, attributes, integers, numbers }
+import ../testing/samples { Move, Sample, Yarn, attributes, integers, numbers }
 
 // `y` is the middle of the line.
 data Label { x: Int, y: Int, text: Text }

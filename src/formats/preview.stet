@@ -1,7 +1,7 @@
 // Draws the finished bracelet: the chart tied several times, with the strings gathered at each end.
 import markup
-import ./chart { Chart }
-import ./color { Color, Palette }
+import ../bracelet/chart { Chart }
+import ../bracelet/color { Color, Palette }
 import ./svg
 
 const pitch = 12  // Between neighboring strings, and between rows.

@@ -1,7 +1,7 @@
 // A chart in words, to follow without the picture.
-import ./chart { Chart }
-import ./color { Palette }
-import ./plan { Knot }
+import ../bracelet/chart { Chart }
+import ../bracelet/color { Palette }
+import ../bracelet/plan { Knot }
 
 // Such as "8 strings, repeating every 16 rows (the motif 2 times)".
 pub fn summary(chart: Chart) -> Text {

@@ -1,10 +1,10 @@
 // Draws the knot chart: the strings from top to bottom, with an arrow on each knot, and a key.
 import colors
 import markup
-import ./chart { Chart, Tie }
-import ./color { Color, Palette }
+import ../bracelet/chart { Chart, Tie }
+import ../bracelet/color { Color, Palette }
+import ../bracelet/plan { Knot }
 import ./instructions
-import ./plan { Knot }
 import ./svg
 
 const pitch = 36  // Between neighboring strings, and between rows.

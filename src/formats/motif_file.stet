@@ -4,8 +4,8 @@
 //     R = crimson
 //     R W W R
 //      R . R
-import ./color { Color, Dye, Palette }
-import ./motif { Motif }
+import ../bracelet/color { Color, Dye, Palette }
+import ../bracelet/motif { Motif }
 
 pub data Design { motif: Motif, palette: Palette }
 

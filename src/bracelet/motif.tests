@@ -1,6 +1,6 @@
 import random
-import ./motif_file
-import ./testing/brute_force { Drawing }
+import ../formats/motif_file
+import ../testing/brute_force { Drawing }
 
 fn twins(rows: Str) -> List<Size> {
   motif = motif_file.parse(rows).motif

@@ -1,4 +1,4 @@
-import ./testing/samples { Move, Yarn }
+import ../testing/samples { Move, Yarn }
 
 // Ties the bracelet as a reader would, from nothing but the text.
 test "following the steps ties the motif, and brings the strings back" {

@@ -1,6 +1,6 @@
 import random
-import ./motif { Cell }
-import ./testing/samples
+import ../bracelet/motif { Cell }
+import ../testing/samples
 
 fn places(text: Str) -> List<(Int, Int)> {
   parse(text).motif.cells.map(cell => (Int(cell.row), Int(cell.left)))
