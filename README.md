@@ -308,3 +308,30 @@ changes: in ten seconds, random letters took 250 MB on 1,900 knots, and 3 to 5 G
 Up to 12 strings and 16 rows, `--mirror` takes about as long as `--nearest` does alone. On generated
 drawings of up to 912 knots, it got a chart whenever `--nearest` did, though on long ones the best
 so far can have twice the changes. On 1,900 knots, 10 of 12 got no chart in the default time.
+
+## Finding your way in the code
+
+src/main.stet reads the drawing, and asks search/search.stet for a chart. If there's none, it has
+search/clash.stet find the clash, or nearest/nearest.stet the changes. Then saving.stet saves the
+files, and main prints the answer.
+
+Both searches see a band as a network of pieces of string that need colors (search/network.stet).
+There are three methods of finding those colors, and each has a folder with the modules that serve
+it.
+
+| Method | Its job | What serves it |
+|-|-|-|
+| search/backtracking/solver.stet guesses colors, and takes back wrong guesses. | It goes first on every drawing. It also makes a chart's knots plainer (search/simplify.stet) and narrows a clash. | candidates.stet has the colors that are still possible, and patience.stet counts its work. |
+| search/sieve/sieve.stet ties every order of the strings at once. | It takes over a narrow drawing, or its clash, when the first method has worked for too long. | orders.stet is a set of orders, made of the sets in bits.stet. |
+| nearest/sat/sat.stet satisfies a formula, and learns from its dead ends. | It finds the fewest changes for `--nearest`, which nearest/puzzle.stet asks for as a formula. | sat_state.stet and agenda.stet make its guesses, formula.stet checks what it learns, and counter.stet limits the changes. |
+
+| Other folders of src/ | What they hold |
+|-|-|
+| bracelet/ | The terms that all the rest use: colors, motifs, knots and charts. |
+| formats/ | The motif's file and its checksum, the printed steps and the two pictures. |
+| proofs/ | The proofs that link a network's colors to charts. A proof that's part of one module is in the proofs/ folder beside it. |
+| end_to_end/ | Tests of the whole command, by topic. Those of a run with no options are in main.tests, and a module's own are beside it. |
+| testing/ | The drawings, helpers and slow models that tests share. |
+
+To check a change, run `stet prove --thorough` and then `stet test --thorough --scripts`. Without
+`--thorough`, test/plain.sh fails, since it needs the program at full speed.

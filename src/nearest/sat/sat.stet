@@ -1,5 +1,6 @@
-// Finds values that satisfy a formula. Unlike the solver in solver.stet, it learns a clause from
-// each dead end, without which it takes far too long to show that no few changes will do.
+// Finds values that satisfy a formula, which is how --nearest finds its changes. Unlike the
+// backtracking solver, it learns a clause from each dead end, without which it takes far too long
+// to show that no few changes will do.
 import ../../deadline { Deadline }
 import ./formula { Formula, Literal, is_met }
 import ./sat_state { State }

@@ -1,5 +1,7 @@
 // Colors a network by guessing and backtracking. It gives up on an attempt that goes badly and
 // starts again, beginning with the segments that gave the most trouble.
+//
+// This is the method that every drawing goes to first. It also simplifies charts and clashes.
 import random
 import ../../bracelet/color { Color }
 import ../../bracelet/color_set { ColorSet }

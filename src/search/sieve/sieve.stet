@@ -1,4 +1,5 @@
 // Decides a narrow motif by tying it from every order of the strings at once, copy after copy.
+// search.stet turns to it when the backtracking solver is slow.
 //
 // Each copy leaves some of the orders that the one before did. If they run out, there's no chart.
 // If a copy leaves them all, each can be reached from another, so some of them form a loop.
