@@ -21,18 +21,18 @@
 9. Following "Try --keep" never brings me back to letters that I've already tried together.
 
 ## Other rules
-- Shorter charts are tried first, and a chart ends at the first copy of the motif that brings the
-  colors back. It isn't promised to be the shortest, or to have the fewest knots that turn back.
+- Shorter charts are tried first, but a chart isn't promised to be the shortest, or to have the
+  fewest knots that turn back.
 - The time limit covers the search, making the knots plainer, narrowing a clash and looking for the
-  nearest motif, but not reading or drawing. If it ends once there is a verdict, the verdict stands,
-  and the chart or the clash is just less tidy. Otherwise a motif always gets the same answer.
+  nearest motif, but not reading or drawing. If it ends once there is a verdict, the chart or the
+  clash is just less tidy. Otherwise a motif always gets the same answer.
 - A narrow motif that takes about two seconds' work is settled by trying every order of its strings,
   which can give a longer chart than it needs. The work is counted and not timed, so the answer is
   the same on any computer, and one that's found within a second never comes about in this way.
 - One change is always called the fewest, even if time runs out, since the drawing is impossible.
 - With `--mirror`, twins count as two strays if their new letter is one, as they count as two knots.
 - With `--mirror`, the search for a lopsided motif with fewer changes comes last, within the same
-  time limit. If time runs out there, the verdict is only given for mirrored motifs.
+  time limit.
 - A drawing that isn't mirrored is refused by its row, counted as in the steps, and not by its line
   in the file. A mistake in the file or in `--keep` is reported first.
 - If `--keep` is given more than once, all of its letters are kept.

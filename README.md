@@ -254,15 +254,16 @@ row contradicts it, as in a motif of two rows. Other spaces don't matter.
   reading order wins, and then the earlier letter.
 - If time runs out once the fewest is certain, a tie may have gone another way, or more knots may
   turn back.
-- With `--mirror`, the choice among mirrored motifs follows the same rules.
-- If a lopsided motif takes fewer changes, the first line says "the fewest that keep it mirrored".
-  If only a lopsided one will do, it says that "no mirrored recoloring" does, and exits with 1. It
-  also uses those words if time runs out before a lopsided one has been ruled out.
+- With `--mirror`, the choice among mirrored motifs follows the same rules. If a lopsided motif
+  takes fewer changes, the first line says "the fewest that keep it mirrored". If only a lopsided
+  one will do, it says that "no mirrored recoloring" does, and exits with 1. It also uses those
+  words if time runs out before a lopsided one has been ruled out.
 
 ### Saved files
 
-The files are named after the drawing, without whatever follows its last dot. So heart.1 and heart.2
-share their pictures, and a run on one replaces those of the other.
+Pictures replace those of the same name. The files are named after the drawing, without whatever
+follows its last dot. So heart.1 and heart.2 share their pictures, and a run on one replaces those
+of the other.
 
 If a file that a run would save is the drawing itself, as it can be through a link, the run names
 that file and changes nothing. A motif or a folder that's reached through a link may also be
